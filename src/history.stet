@@ -1,0 +1,9 @@
+// What a storage test's history is made of.
+
+// The name of a run or a client.
+pub type Name = Text where is_name(it)
+
+fn is_name(text: Str) -> Bool {
+  1 <= text.size <= 63
+    and text.bytes.all(byte => byte is 'a'..='z' | 'A'..='Z' | '0'..='9' | '-' | '_' | '.')
+}

@@ -1,0 +1,7 @@
+// Why a line was refused. The sender gets "ERR", the case's name and its message.
+pub table Rejection | message: Str {
+  syntax            | "that isn't a command here, or an argument is malformed or out of range"
+  run_exists        | "a run already has that name"
+  bad_roster        | "a run needs from 1 to 1000 clients, with different names"
+  too_many          | "there are 10000 runs already"
+}

@@ -1,0 +1,60 @@
+// Handles one connection. A change gets its reply only once it's on disk.
+import error
+import net
+import server/listener
+import server/rules
+import ./protocol { Command }
+import ./rejection { Rejection }
+import ./state { database }
+
+const max_line_size = 64 << 10  // The longest CREATE fits.
+
+pub const options: listener.Options = listener.Options {
+  idle_timeout: 5m,
+  request_read_timeout: 30s,
+  shutdown_timeout: 4s,
+}
+
+// Any error closes the connection, since the lines behind it may rely on the one that failed.
+pub fn handle_connection(edit connection: listener.Connection) {
+  run_commands(edit connection) catch e {
+    match e {
+      listener.EndReason(reason) => fail reason
+      Rejection(reason) => connection.send("ERR {reason.name} {reason.message}\n")
+      error.Error(failure) => {
+        Log.line("can't save a change: {failure}")
+        connection.send("ERR down the collector can't save, and may be out of memory or disk\n")
+      }
+    }
+  }
+}
+
+fn run_commands(edit connection: listener.Connection) {
+  loop {
+    connection.mark_idle()  // A shutdown doesn't wait for a connection that is between requests.
+    command = protocol.parse_command(connection.read_line(max_line_size))
+    run_command(edit connection, command)
+  }
+}
+
+fn run_command(edit connection: listener.Connection, command: Command) {
+  match command {
+    :create(run, clients) => {
+      database.change(rules.no_caller(), (state, _) => state.create_run(run, clients))
+      connection.send("OK\n")
+    }
+    :list_runs => {
+      names = database.state().runs.all().keys()
+      connection.send("OK {names.size}\n")
+      for name in names { connection.send("{name}\n") }
+    }
+  }
+}
+
+pub fn send_goodbye(socket: net.Conn, reason: listener.EndReason) {
+  match reason {
+    :full => _ = Net.write(socket, "ERR busy the collector has too many connections\n")
+    :too_long => _ = Net.write(socket, "ERR too_long the line is too long\n")
+    :draining | :idle | :stopped(_) | :closed | :aborted => {}
+  }
+}
