@@ -7,3 +7,6 @@ fn is_name(text: Str) -> Bool {
   1 <= text.size <= 63
     and text.bytes.all(byte => byte is 'a'..='z' | 'A'..='Z' | '0'..='9' | '-' | '_' | '.')
 }
+
+// A reading of the clock that the clients share, in whatever unit they choose.
+pub type Time = Int where it >= 0

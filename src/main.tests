@@ -1,6 +1,6 @@
 // These tests run the real main on a simulated network, disk and clock.
 import tasks
-import server/scenarios { checkpoint, power_loss, send_sigterm, start, write_bytes }
+import server/scenarios { checkpoint, close, power_loss, send_sigterm, start, write_bytes }
 
 with scenarios
 
@@ -62,6 +62,44 @@ test "when two engineers create the same run at once, one succeeds" {
   with_server(() => {
     replies = simulate(only: [], () => tasks.map_index(2, i => send("e{i}", "CREATE t c{i}")))
     expect replies.sorted() == ["ERR run_exists a run already has that name", "OK"]
+  })
+}
+
+test "each client's reports are counted, and can't go back in time" {
+  with_server(() => {
+    expect send("engineer", "CREATE t ann bob") == "OK"
+    expect refusal("ann", "JOIN t ann\nTICK 5\nTICK 5\nTICK 4\nTICK 9") == "backwards"
+    expect refusal("bob", "JOIN t bob\nTICK 2\nEND\nTICK 3") == "ended"
+    expect send("engineer", "STATUS t")
+      == "OK 2\nann reporting time=5 reports=2\nbob ended time=2 reports=2"
+  })
+}
+
+test "only a run's own clients can join it" {
+  with_server(() => {
+    expect refusal("a", "CREATE t ann\nJOIN t bob") == "no_client"
+    expect refusal("b", "JOIN u ann") == "no_run"
+    expect refusal("c", "STATUS u") == "no_run"
+    expect refusal("d", "TICK 1") == "syntax"
+  })
+}
+
+test "a client that joins again resumes, and what lingers on its old connection is refused" {
+  with_server(() => {
+    expect send("old", "CREATE t ann\nJOIN t ann\nTICK 1") == "OK\nOK 0\nOK 1"
+    expect send("new", "JOIN t ann") == "OK 1"
+    expect refusal("old", "TICK 2") == "replaced"
+    expect send("new", "TICK 2\nEND") == "OK 2\nOK 3"
+    expect send("newer", "JOIN t ann") == "OK 3"
+  })
+}
+
+test "a line that a pulled cable cut short isn't a report" {
+  with_server(() => {
+    expect send("ann", "CREATE t ann\nJOIN t ann") == "OK\nOK 0"
+    _ = write_bytes("ann", "TICK 12", 1s)
+    close("ann")
+    expect send("ann", "JOIN t ann") == "OK 0"
   })
 }
 

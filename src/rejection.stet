@@ -4,4 +4,9 @@ pub table Rejection | message: Str {
   run_exists        | "a run already has that name"
   bad_roster        | "a run needs from 1 to 1000 clients, with different names"
   too_many          | "there are 10000 runs already"
+  no_run            | "there's no such run"
+  no_client         | "the run has no such client"
+  replaced          | "this client has joined again on another connection"
+  ended             | "this client's reports have ended"
+  backwards         | "the time is before that of this client's last report"
 }

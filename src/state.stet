@@ -1,26 +1,41 @@
 // The saved data, and the rules that every change to it has to follow.
 import server/saved_state
 import server/store
+import ./client { Client }
 import ./history { Name }
 import ./rejection { Rejection }
 
 const max_runs = 10_000
 const max_clients_per_run = 1_000
 
-// A run is one storage test. Its clients are named in advance, since otherwise nobody could tell
-// when all of them had reported.
-pub data Run { clients: List<Name> }
+pub type RunId = distinct Int
 
-pub type State { pub runs: store.Table<Name, Run> = store.Table() }
+// A run is one storage test. Its rows in the other tables are kept under its id.
+pub data Run { id: RunId }
+
+pub data State {
+  runs_created: Size = 0,
+  runs: store.Table<Name, Run> = store.Table(),
+  clients: store.Table<(RunId, Name), Client> = store.Table(),
+}
 
 pub State is store.Tables
 
 pub const database = saved_state.Database<State>.new()
 
 pub State is saved_state.Stored {
-  fn rules(_before: State, _after: State, edit _tx: saved_state.Tx) {}
+  // This runs after every change, and nothing is saved if a rule is broken.
+  fn rules(before: State, after: State, edit tx: saved_state.Tx) {
+    clients_advance = after.clients.all_changes(before.clients, (_, was, now) => match (was, now) {
+      (some(earlier), some(later)) => later.follows(earlier)
+      else => true
+    })
+
+    tx.guard_rule("a client never takes back what it has reported", clients_advance)
+  }
 }
 
+// The clients are named in advance, since otherwise nobody could tell when all had reported.
 pub fn State.create_run(edit self, name: Name, clients: [Name]) {
   if not 1 <= clients.size <= max_clients_per_run or Set.of(clients).size != clients.size {
     fail Rejection.bad_roster
@@ -28,5 +43,10 @@ pub fn State.create_run(edit self, name: Name, clients: [Name]) {
 
   if @runs.has(name) { fail Rejection.run_exists }
   if @runs.size() >= max_runs { fail Rejection.too_many }
-  @runs.insert(name, Run { clients })
+  @runs_created += 1
+  id = RunId(@runs_created)
+  @runs.insert(name, Run { id })
+  for client in clients { @clients.insert((id, client), Client()) }
 }
+
+pub fn State.run(self, name: Name) -> Run { @runs.get(name) else fail Rejection.no_run }

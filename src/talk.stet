@@ -3,8 +3,11 @@ import error
 import net
 import server/listener
 import server/rules
+import ./history { Name }
 import ./protocol { Command }
 import ./rejection { Rejection }
+import ./replies
+import ./reports
 import ./state { database }
 
 const max_line_size = 64 << 10  // The longest CREATE fits.
@@ -43,11 +46,24 @@ fn run_command(edit connection: listener.Connection, command: Command) {
       database.change(rules.no_caller(), (state, _) => state.create_run(run, clients))
       connection.send("OK\n")
     }
-    :list_runs => {
-      names = database.state().runs.all().keys()
-      connection.send("OK {names.size}\n")
-      for name in names { connection.send("{name}\n") }
-    }
+    :list_runs => connection.send(replies.listing(database.state().runs.all().keys()))
+    :status(run) => connection.send(replies.status(database.state(), run))
+    :join(run, client) => collect_reports(edit connection, run, client)
+  }
+}
+
+// Each reply is the number of this client's reports that are saved, so a client that joins again
+// knows which to send next.
+fn collect_reports(edit connection: listener.Connection, run: Name, client: Name) {
+  (session, saved) =
+    database.change(rules.no_caller(), (state, _) => reports.join(edit state, run, client))
+  connection.send("OK {saved}\n")
+  loop {
+    connection.mark_idle()
+    report = protocol.parse_report(connection.read_line(max_line_size))
+    count =
+      database.change(rules.no_caller(), (state, _) => reports.record(edit state, session, report))
+    connection.send("OK {count}\n")
   }
 }
 

@@ -1,0 +1,51 @@
+// How far one client has reported. It reports in the order of the shared clock, so its latest time
+// is a promise that nothing earlier is still to come.
+import server/store
+import ./history { Time }
+import ./rejection { Rejection }
+
+pub type Status = reporting | ended
+
+pub type Client {
+  pub readonly status: Status = :reporting,
+  pub readonly time: Time = 0,     // of its latest report
+  pub readonly reports: Size = 0,  // how many have been accepted
+  pub readonly joins: Size = 0,    // Only the connection that joined last may report.
+}
+
+pub Client is store.Row, Equal
+
+pub fn Client.new() -> Client { Client {} }
+
+// A client that has reported at a moment may have more to say about that same moment.
+spec fn Client.is_past(self, moment: Time) -> Bool { @status is not :reporting or @time > moment }
+
+pub fn Client.join(edit self) { @joins += 1 }
+
+// Counts a report of something that happened at `time`.
+pub fn Client.report_at(edit self, time: Time) {
+  claim succeeds == (old @status is :reporting and time >= old @time)
+  claim if succeeds { @time == time and @reports == old @reports + 1 }
+
+  // Once a client is past a moment, it stays past, and can add nothing at or before that moment.
+  claim every moment: Time {
+    if (old self).is_past(moment) { @is_past(moment) and (fails or time > moment) }
+  }
+
+  if @status is not :reporting { fail Rejection.ended }
+  if time < @time { fail Rejection.backwards }
+  @time = time
+  @reports += 1
+}
+
+// Counts the client's last report.
+pub fn Client.end(edit self) {
+  @report_at(@time)
+  @status = :ended
+}
+
+// Whether this is a state that the client may reach from `earlier`.
+pub fn Client.follows(self, earlier: Client) -> Bool {
+  if earlier.status is :reporting { return @time >= earlier.time and @reports >= earlier.reports }
+  self == Client { ..earlier, joins: @joins }
+}
