@@ -1,7 +1,7 @@
 // How far one client has reported. It reports in the order of the shared clock, so its latest time
 // is a promise that nothing earlier is still to come.
 import server/store
-import ./history { Time }
+import ./history { OperationNumber, Time }
 import ./rejection { Rejection }
 
 pub type Status = reporting | ended
@@ -11,6 +11,7 @@ pub type Client {
   pub readonly time: Time = 0,     // of its latest report
   pub readonly reports: Size = 0,  // how many have been accepted
   pub readonly joins: Size = 0,    // Only the connection that joined last may report.
+  pub readonly last_started: OperationNumber? = none,
 }
 
 pub Client is store.Row, Equal
@@ -36,6 +37,22 @@ pub fn Client.report_at(edit self, time: Time) {
   if time < @time { fail Rejection.backwards }
   @time = time
   @reports += 1
+}
+
+// Numbers only go up, so no id is used twice.
+pub fn Client.start_operation(edit self, number: OperationNumber) {
+  claim fails == (old self).has_reached(number)
+  claim every used: OperationNumber {
+    if (old self).has_reached(used) or used == number { @has_reached(used) }
+  }
+
+  if @has_reached(number) { fail Rejection.old_number }
+  @last_started = number
+}
+
+// Whether the client has reported starting this operation or a later one.
+pub fn Client.has_reached(self, number: OperationNumber) -> Bool {
+  @last_started is some(last) and number <= last
 }
 
 // Counts the client's last report.

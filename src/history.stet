@@ -10,3 +10,31 @@ fn is_name(text: Str) -> Bool {
 
 // A reading of the clock that the clients share, in whatever unit they choose.
 pub type Time = Int where it >= 0
+
+pub type Block = Int where it >= 0
+pub type OperationNumber = Int where it >= 0
+
+// A write's id is also its tag, which it stores in the block. So no two writes share a tag.
+pub data OperationId { client: Name, number: OperationNumber }
+
+pub OperationId is Ordered
+
+pub fn OperationId.text(self) -> Text { "{@client}:{@number}" }
+
+// What a block holds. Garbage is anything that isn't spelled as a tag.
+pub type Value = blank | tag(OperationId) | garbage(Text)
+
+pub type Kind = write | read
+
+// An operation that has begun, and has no outcome yet.
+pub data Started { kind: Kind, block: Block, start: Time }
+
+// A read that failed or timed out says nothing about the storage, so it has no case here.
+pub type Outcome =
+  | written          // The write took effect between its start and its end.
+  | write_failed     // The write never takes effect.
+  | write_timed_out  // The write may take effect at any time from its start, even after its end.
+  | saw(Value)       // The block held this at some time between the read's start and its end.
+
+pub data Operation { id: OperationId, block: Block, start: Time, end: Time, outcome: Outcome }
+  where start <= end

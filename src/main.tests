@@ -71,7 +71,7 @@ test "each client's reports are counted, and can't go back in time" {
     expect refusal("ann", "JOIN t ann\nTICK 5\nTICK 5\nTICK 4\nTICK 9") == "backwards"
     expect refusal("bob", "JOIN t bob\nTICK 2\nEND\nTICK 3") == "ended"
     expect send("engineer", "STATUS t")
-      == "OK 2\nann reporting time=5 reports=2\nbob ended time=2 reports=2"
+      == "OK 2\nann reporting time=5 reports=2 open=0\nbob ended time=2 reports=2 open=0"
   })
 }
 

@@ -9,4 +9,8 @@ pub table Rejection | message: Str {
   replaced          | "this client has joined again on another connection"
   ended             | "this client's reports have ended"
   backwards         | "the time is before that of this client's last report"
+  old_number        | "an operation's number has to be above this client's earlier ones"
+  not_open          | "no such operation is waiting for its outcome"
+  wrong_kind        | "a write can't end with SAW, nor a read with WROTE"
+  too_many_open     | "this client has 10000 operations waiting for their outcomes"
 }

@@ -9,9 +9,11 @@ pub fn listing(lines: [Text]) -> Text {
 
 pub fn status(state: State, name: Name) -> Text {
   run = state.run(name)
-  listing(state.clients.all().under(run.id).map(row => describe_client(row.key().1, row.value())))
+  listing(state.clients.all().under(run.id).map(row => {
+    describe_client(row.key().1, row.value(), state.open.count_under(row.key()))
+  }))
 }
 
-fn describe_client(name: Name, client: Client) -> Text {
-  "{name} {client.status.name} time={client.time} reports={client.reports}"
+fn describe_client(name: Name, client: Client, open: Int) -> Text {
+  "{name} {client.status.name} time={client.time} reports={client.reports} open={open}"
 }

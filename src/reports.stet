@@ -1,9 +1,11 @@
 // Records what clients report. Whether a report is accepted depends only on that client's earlier
 // reports, and never on another client's.
-import ./history { Name }
-import ./protocol { Report }
+import ./history { Kind, Name, Operation, OperationId, Outcome, Started, Time }
+import ./protocol { Answer, Report }
 import ./rejection { Rejection }
 import ./state { RunId, State }
+
+const max_open_per_client = 10_000
 
 // One connection's right to report for a client. After a cable is pulled, old reports may still
 // arrive on the old connection while they're being sent again on a new one.
@@ -19,13 +21,57 @@ pub fn join(edit state: State, run_name: Name, name: Name) -> (Session, Size) {
 
 // Returns how many of the client's reports there now are. A refused one changes nothing.
 pub fn record(edit state: State, session: Session, report: Report) -> Size {
-  var client = state.clients.get((session.run, session.client)) else fail Rejection.no_run
+  Session { run, client: name, .. } = session
+  var client = state.clients.get((run, name)) else fail Rejection.no_run
   if client.joins != session.join { fail Rejection.replaced }
   match report {
+    :start(time, number, kind, block) => {
+      client.report_at(time)
+      client.start_operation(number)
+      if state.open.count_under((run, name)) >= max_open_per_client { fail Rejection.too_many_open }
+      state.open.insert((run, name, number), Started { kind, block, start: time })
+    }
+    :finish(time, number, answer) => {
+      client.report_at(time)
+      finish(edit state, run, OperationId { client: name, number }, time, answer)
+    }
     :tick(time) => client.report_at(time)
-    :end => client.end()
+    :end => {
+      client.end()
+      time_out_open_operations(edit state, run, name, client.time)
+    }
   }
 
-  state.clients.put((session.run, session.client), client)
+  state.clients.put((run, name), client)
   client.reports
+}
+
+fn finish(edit state: State, run: RunId, id: OperationId, end: Time, answer: Answer) {
+  started = state.open.get((run, id.client, id.number)) else fail Rejection.not_open
+  known_outcome = outcome_of(started.kind, answer)
+  state.open.remove((run, id.client, id.number))
+
+  outcome = known_outcome else return
+  operation = Operation { id, block: started.block, start: started.start, end, outcome }
+  if started.kind is :write { state.writes.insert((run, id), operation) }
+  if outcome is :written | :saw(_) { state.queue.insert((run, end, id), operation) }
+}
+
+// Returns none for a read that found out nothing.
+fn outcome_of(kind: Kind, answer: Answer) -> Outcome? {
+  match (kind, answer) {
+    (:write, :wrote) => :written
+    (:write, :failed) => :write_failed
+    (:write, :timed_out) => :write_timed_out
+    (:read, :saw(value)) => :saw(value)
+    (:read, :failed | :timed_out) => none
+    (:write, :saw(_)) | (:read, :wrote) => fail Rejection.wrong_kind
+  }
+}
+
+// Nobody will ever know how the operations that a client leaves open turned out.
+fn time_out_open_operations(edit state: State, run: RunId, client: Name, time: Time) {
+  for (_, _, number) in state.open.all().under((run, client)).keys() {
+    finish(edit state, run, OperationId { client, number }, time, :timed_out)
+  }
 }

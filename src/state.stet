@@ -2,7 +2,7 @@
 import server/saved_state
 import server/store
 import ./client { Client }
-import ./history { Name }
+import ./history { Name, Operation, OperationId, OperationNumber, Started, Time }
 import ./rejection { Rejection }
 
 const max_runs = 10_000
@@ -17,6 +17,11 @@ pub data State {
   runs_created: Size = 0,
   runs: store.Table<Name, Run> = store.Table(),
   clients: store.Table<(RunId, Name), Client> = store.Table(),
+  open: store.Table<(RunId, Name, OperationNumber), Started> = store.Table(),
+  // Every write that has an outcome. Any of them might turn up in a later read.
+  writes: store.Table<(RunId, OperationId), Operation> = store.Table(),
+  // The reads and acknowledged writes that are still to be checked, in the order that they ended.
+  queue: store.Table<(RunId, Time, OperationId), Operation> = store.Table(),
 }
 
 pub State is store.Tables
