@@ -38,3 +38,14 @@ pub type Outcome =
 
 pub data Operation { id: OperationId, block: Block, start: Time, end: Time, outcome: Outcome }
   where start <= end
+
+pub fn Operation.is_write(self) -> Bool { @outcome is not :saw(_) }
+
+// The value that this operation shows its block to have held, at some time while it ran.
+pub fn Operation.shows(self) -> Value? {
+  match @outcome {
+    :written => :tag(@id)
+    :saw(value) => value
+    :write_failed | :write_timed_out => none
+  }
+}

@@ -1,0 +1,40 @@
+// What's known about a write that has definitely taken effect. However many operations have shown
+// its tag, two of them say all that matters about when it was on its block.
+import server/store
+import ./history { Operation, Time }
+
+pub type Landed {
+  pub readonly write: Operation,
+  pub readonly first: Operation,  // the one that ended first
+  pub readonly last: Operation,   // the one that started last
+}
+  // A write that timed out doesn't show its own tag, so it counts only once a read has seen it.
+  claim confirms(@first, @write) and confirms(@last, @write)
+
+pub Landed is store.Row, Equal
+
+// Whether `witness` shows that `write` took effect. An acknowledged write is its own witness.
+pub fn confirms(witness: Operation, write: Operation) -> Bool {
+  write.is_write() and witness.block == write.block and witness.shows() == some(:tag(write.id))
+}
+
+pub fn Landed.new(write: Operation, witness: Operation) -> Landed {
+  require confirms(witness, write)
+
+  Landed { write, first: witness, last: witness }
+}
+
+// Witnesses are added in the order that they ended, so `first` stays as it is.
+pub fn Landed.add_witness(edit self, witness: Operation) {
+  require confirms(witness, @write), witness.end >= @first.end
+  claim @landed_by() == old @landed_by()
+  claim @held_until() == max(old @held_until(), witness.start)
+
+  if witness.start > @last.start { @last = witness }
+}
+
+// The write took effect at this time or earlier.
+pub fn Landed.landed_by(self) -> Time { @first.end }
+
+// The tag was on the block at this time or later.
+pub fn Landed.held_until(self) -> Time { max(@write.start, @last.start) }
