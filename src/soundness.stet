@@ -1,0 +1,139 @@
+// Proves that storage that works can't be accused. It says what working storage does, from scratch
+// and without the rules in violation.stet, and shows that none could produce a violation's
+// evidence. Nothing here runs.
+import ./history { Block, Operation, OperationId, Time }
+import ./violation { Violation }
+
+// A write taking effect.
+pub data Effect { tag: OperationId, block: Block, at: Time }
+
+// Working storage applies writes one after another, and none of them twice.
+pub spec fn is_orderly(effects: [Effect]) -> Bool {
+  every later in 0..effects.size {
+    every earlier in 0..later {
+      effects[earlier].at <= effects[later].at and effects[earlier].tag != effects[later].tag
+    }
+  }
+}
+
+// Whether storage that had just these effects could have given this operation its outcome.
+pub spec fn explains(effects: [Effect], operation: Operation) -> Bool {
+  Operation { id, block, start, end, outcome } = operation
+  match outcome {
+    :written => any effect in effects {
+      effect.tag == id and effect.block == block and start <= effect.at <= end
+    }
+    :write_failed => every effect in effects { effect.tag != id }
+    :write_timed_out => every effect in effects {
+      if effect.tag == id { effect.block == block and start <= effect.at }
+    }
+    :saw(:blank) => every effect in effects {
+      if effect.block == block { effect.at >= start }
+    }
+    :saw(:tag(tag)) => any i in 0..effects.size {
+      effects[i].tag == tag
+        and effects[i].block == block
+        and effects[i].at <= end
+        and every j in i + 1..effects.size {
+          if effects[j].block == block { effects[j].at >= start }
+        }
+    }
+    :saw(:garbage(_)) => false
+  }
+}
+
+// The proof below would be empty if nothing could be explained. Here a write times out, and takes
+// effect only after a later write has been acknowledged and read.
+pub proof fn late_write_is_explained(slow: OperationId, fast: OperationId, reader: OperationId) {
+  require slow != fast
+
+  spec effects = [Effect { tag: fast, block: 0, at: 35 }, Effect { tag: slow, block: 0, at: 65 }]
+
+  claim is_orderly(effects)
+  claim explains(effects, Operation {
+    id: reader,
+    block: 0,
+    start: 0,
+    end: 5,
+    outcome: :saw(:blank),
+  })
+
+  claim explains(effects, Operation {
+    id: slow,
+    block: 0,
+    start: 10,
+    end: 20,
+    outcome: :write_timed_out,
+  })
+
+  claim explains(effects, Operation { id: fast, block: 0, start: 30, end: 40, outcome: :written })
+  claim explains(effects, Operation {
+    id: reader,
+    block: 0,
+    start: 50,
+    end: 60,
+    outcome: :saw(:tag(fast)),
+  })
+
+  claim explains(effects, Operation {
+    id: reader,
+    block: 0,
+    start: 70,
+    end: 80,
+    outcome: :saw(:tag(slow)),
+  })
+}
+
+// The evidence for `never_written` is that a write is missing, which no list of operations shows.
+pub proof fn evidence_is_proof(found: Violation, effects: [Effect]) {
+  require is_orderly(effects), found.reason is not :never_written
+
+  claim not every operation in found.evidence() { explains(effects, operation) }
+
+  spec evidence = found.evidence()
+  if not every operation in evidence { explains(effects, operation) } { return }
+  prove explains(effects, found.read)
+  match found.reason {
+    :never_written => {}
+    :wrong_block(write) | :failed_write(write) => {
+      prove evidence.has(write)
+      prove explains(effects, write)
+      was_on_block(effects, found.read, write.id)
+    }
+    :vanished(lost) => {
+      prove evidence.has(lost.first)
+      was_on_block(effects, lost.first, lost.write.id)
+    }
+    :stale(seen, newer) => {
+      prove evidence.has(seen.first) and evidence.has(newer.first) and evidence.has(newer.write)
+      prove explains(effects, newer.write)
+      was_on_block(effects, found.read, seen.write.id)
+      was_on_block(effects, seen.first, seen.write.id)
+      was_on_block(effects, newer.first, newer.write.id)
+      if max(newer.write.start, newer.first.start) <= seen.landed_by() {
+        prove evidence.has(newer.last)
+        was_on_block(effects, newer.last, newer.write.id)
+      }
+
+      // The newer write came later, and yet before the read began.
+      prove position(effects, newer.write.id) > position(effects, seen.write.id)
+    }
+  }
+}
+
+spec fn position(effects: [Effect], tag: OperationId) -> Int {
+  effects.find_where(effect => effect.tag == tag) else effects.size
+}
+
+// A tag that an operation shows had landed by its end, and hadn't been replaced before its start.
+proof fn was_on_block(effects: [Effect], witness: Operation, tag: OperationId) {
+  require is_orderly(effects), explains(effects, witness), witness.shows() == some(:tag(tag))
+
+  spec i = position(effects, tag)
+
+  claim 0 <= i < effects.size and effects[i].tag == tag
+  claim effects[i].block == witness.block and effects[i].at <= witness.end
+  claim every j in i + 1..effects.size {
+    if effects[j].block == witness.block { effects[j].at >= witness.start }
+  }
+}
