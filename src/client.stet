@@ -66,3 +66,16 @@ pub fn Client.follows(self, earlier: Client) -> Bool {
   if earlier.status is :reporting { return @time >= earlier.time and @reports >= earlier.reports }
   self == Client { ..earlier, joins: @joins }
 }
+
+// Returns the first moment that some client hasn't reported past, or none if all have ended.
+pub fn horizon(clients: [Client]) -> Time? {
+  claim every moment: Time {
+    is_before(moment, result) == every client in clients { client.is_past(moment) }
+  }
+
+  clients.filter_map(client => if client.status is :reporting { client.time } else { none }).min()
+}
+
+pub fn is_before(moment: Time, limit: Time?) -> Bool {
+  if limit is some(time) { moment < time } else { true }
+}

@@ -1,4 +1,5 @@
 // Drives a State directly, with no server around it.
+import ./checker
 import ./history { Name }
 import ./protocol
 import ./reports
@@ -17,4 +18,8 @@ pub fn report(edit state: State, client: Name, lines: Str) {
   for line in lines.split(',') {
     _ = reports.record(edit state, session, protocol.parse_report(line))
   }
+}
+
+pub fn check_all(edit state: State) {
+  while checker.has_work(state, state.run("t").id) { checker.check(edit state, "t", 100) }
 }

@@ -2,8 +2,10 @@
 import server/saved_state
 import server/store
 import ./client { Client }
-import ./history { Name, Operation, OperationId, OperationNumber, Started, Time }
+import ./history { Block, Name, Operation, OperationId, OperationNumber, Started, Time }
+import ./landed { Landed }
 import ./rejection { Rejection }
+import ./violation { Violation }
 
 const max_runs = 10_000
 const max_clients_per_run = 1_000
@@ -11,7 +13,15 @@ const max_clients_per_run = 1_000
 pub type RunId = distinct Int
 
 // A run is one storage test. Its rows in the other tables are kept under its id.
-pub data Run { id: RunId }
+pub data Run { id: RunId, reads_checked: Size = 0 }
+
+pub data LandedIndexes { held_until: store.Index<(RunId, Block, Time)> }
+
+pub LandedIndexes is store.Indexes<(RunId, OperationId), Landed> {
+  fn add_keys(edit self, key: (RunId, OperationId), row: Landed) {
+    @held_until.add((key.0, row.write.block, row.held_until()))
+  }
+}
 
 pub data State {
   runs_created: Size = 0,
@@ -22,6 +32,10 @@ pub data State {
   writes: store.Table<(RunId, OperationId), Operation> = store.Table(),
   // The reads and acknowledged writes that are still to be checked, in the order that they ended.
   queue: store.Table<(RunId, Time, OperationId), Operation> = store.Table(),
+  // The writes that the operations checked so far show to have taken effect.
+  landed: store.Table<(RunId, OperationId), Landed, store.InMemory, LandedIndexes> = store.Table(),
+  // A run's violations are numbered from 1.
+  violations: store.Table<(RunId, Size), Violation> = store.Table(),
 }
 
 pub State is store.Tables
@@ -37,6 +51,9 @@ pub State is saved_state.Stored {
     })
 
     tx.guard_rule("a client never takes back what it has reported", clients_advance)
+
+    verdicts_stand = after.violations.all_old_rows(before.violations, _ => false)
+    tx.guard_rule("a violation is never changed or withdrawn", verdicts_stand)
   }
 }
 

@@ -1,0 +1,88 @@
+// Checks a run's operations one at a time, in the order that they ended. Ties go by their ids. One
+// is checked only when nothing that's still to be reported could affect it, so the verdicts and
+// their order depend on the history alone.
+import ./client
+import ./history { Name, Operation, OperationId, Time }
+import ./landed { Landed }
+import ./state { Run, RunId, State }
+import ./violation { Violation }
+
+pub fn has_work(state: State, run: RunId) -> Bool {
+  next_in_queue(state, run) is some(next) and is_ready(state, run, next, horizon(state, run))
+}
+
+// Checks at most `limit` operations, since other changes have to wait meanwhile.
+pub fn check(edit state: State, name: Name, limit: Size) {
+  var run = state.run(name)
+  reported_until = horizon(state, run.id)
+  for _ in 0..limit {
+    next = next_in_queue(state, run.id) else break
+    if not is_ready(state, run.id, next, reported_until) { break }
+    state.queue.remove((run.id, next.end, next.id))
+    check_operation(edit state, edit run, next)
+  }
+
+  state.runs.put(name, run)
+}
+
+fn horizon(state: State, run: RunId) -> Time? {
+  client.horizon(state.clients.all().under(run).values())
+}
+
+fn next_in_queue(state: State, run: RunId) -> Operation? {
+  state.queue.all().under(run).limit(1).values().pop()
+}
+
+fn is_ready(state: State, run: RunId, operation: Operation, reported_until: Time?) -> Bool {
+  client.is_before(operation.end, reported_until) and awaited_write(state, run, operation) is none
+}
+
+// A read may see a write that is still open. If that write then fails, the read is at fault and
+// mustn't have counted against others, so it waits for the outcome.
+fn awaited_write(state: State, run: RunId, read: Operation) -> OperationId? {
+  :saw(:tag(tag)) = read.outcome else return none
+  started = try state.open.get((run, tag.client, tag.number))
+  if started.kind is :write and started.start <= read.end { tag } else { none }
+}
+
+fn check_operation(edit state: State, edit run: Run, operation: Operation) {
+  if operation.is_write() { return add_witness(edit state, run.id, operation, operation) }
+
+  run.reads_checked += 1
+  write = if operation.outcome is :saw(:tag(tag)) { state.writes.get((run.id, tag)) } else { none }
+  if judge(state, run.id, operation, write) is some(found) {
+    // A bad read is no witness, or it would get the correct reads after it accused too.
+    state.violations.insert((run.id, state.violations.count_under(run.id) + 1), found)
+  } else if write is some(source) {
+    add_witness(edit state, run.id, source, operation)
+  }
+}
+
+fn judge(state: State, run: RunId, read: Operation, write: Operation?) -> Violation? {
+  if read.outcome is :saw(:blank) { return find_missed_write(state, run, read, none) }
+  if violation.impossible_value(read, write) is some(found) { return found }
+
+  // If this read is the first to show that the write took effect, it may only just have done so.
+  source = write else panic("a possible value has a write")
+  find_missed_write(state, run, read, try state.landed.get((run, source.id)))
+}
+
+// Looks among the tags that were on the block after the one that the read saw had landed.
+fn find_missed_write(state: State, run: RunId, read: Operation, seen: Landed?) -> Violation? {
+  var candidates = state.landed.all_by(it => it.held_until).under((run, read.block))
+  if seen is some(older) {
+    candidates = candidates.after((run, read.block, older.landed_by()))
+  }
+
+  for row in take candidates {
+    if violation.missed_write(read, seen, row.value()) is some(found) { return found }
+  }
+
+  none
+}
+
+fn add_witness(edit state: State, run: RunId, write: Operation, witness: Operation) {
+  if not state.landed.update((run, write.id), row => row.add_witness(witness)) {
+    state.landed.insert((run, write.id), Landed(write, witness))
+  }
+}

@@ -1,0 +1,90 @@
+import ./helpers { check_all, new_run, report }
+
+// Checks what can be checked, and lists each violation's reason and evidence.
+fn verdicts(edit state: State) -> List<Text> {
+  check_all(edit state)
+  state.violations.all().values().map(found => {
+    reason = match found.reason {
+      :never_written => "never written"
+      :wrong_block(_) => "wrong block"
+      :failed_write(_) => "failed write"
+      :vanished(_) => "vanished"
+      :stale(_, _) => "stale"
+    }
+
+    "{reason}: {found.evidence().map(operation => operation.id.text()).join(" ")}"
+  })
+}
+
+fn verdicts_on(ann: Str, bob: Str) -> List<Text> {
+  var state = new_run(["ann", "bob"])
+  report(edit state, "ann", "{ann}, END")
+  report(edit state, "bob", "{bob}, END")
+  verdicts(edit state)
+}
+
+const two_writes = "WRITE 1 1 0, WROTE 2 1, WRITE 3 2 0, WROTE 4 2"
+
+expect verdicts_on(two_writes, "READ 5 1 0, SAW 6 1 ann:2").is_empty()
+expect verdicts_on(two_writes, "READ 4 1 0, SAW 6 1 ann:1").is_empty()
+expect verdicts_on(two_writes, "READ 5 1 9, SAW 6 1 -").is_empty()
+expect verdicts_on(two_writes, "READ 5 1 0, SAW 6 1 ann:1") == ["stale: ann:1 ann:2 bob:1"]
+expect verdicts_on(two_writes, "READ 5 1 0, SAW 6 1 -") == ["vanished: ann:1 bob:1"]
+expect verdicts_on(two_writes, "READ 5 1 9, SAW 6 1 ann:2") == ["wrong block: ann:2 bob:1"]
+expect verdicts_on(two_writes, "READ 1 1 0, SAW 2 1 ann:2") == ["never written: bob:1"]
+expect verdicts_on(two_writes, "READ 5 1 0, SAW 6 1 bob:1") == ["never written: bob:1"]
+expect verdicts_on(two_writes, "READ 5 1 0, SAW 6 1 0xdead") == ["never written: bob:1"]
+
+test "a stale read doesn't get the correct read after it accused" {
+  reads = "READ 5 1 0, SAW 6 1 ann:1, READ 7 2 0, SAW 8 2 ann:2"
+  expect verdicts_on(two_writes, reads) == ["stale: ann:1 ann:2 bob:1"]
+}
+
+test "a write that timed out may land late or never, but only once" {
+  writes = "WRITE 1 1 0, TIMEOUT 2 1, WRITE 3 2 0, WROTE 4 2"
+  reads = "READ 5 1 0, SAW 6 1 ann:2, READ 9000000000000000000 2 0, SAW 9000000000000000001 2"
+  expect verdicts_on(writes, "{reads} ann:2").is_empty()
+  expect verdicts_on(writes, "{reads} ann:1").is_empty()
+
+  flip_flop = "READ 2 1 0, SAW 2 1 ann:1, READ 7 2 0, SAW 8 2 ann:1"
+  expect verdicts_on(writes, flip_flop) == ["stale: ann:1 bob:1 ann:2 bob:2"]
+}
+
+test "a write that timed out replaces a value only once it has been read" {
+  writes = "WRITE 1 1 0, WROTE 2 1, WRITE 3 2 0, TIMEOUT 4 2"
+  expect verdicts_on(writes, "READ 7 2 0, SAW 8 2 ann:1").is_empty()
+  expect verdicts_on(writes, "READ 5 1 0, SAW 6 1 ann:2, READ 7 2 0, SAW 8 2 ann:1")
+    == ["stale: ann:1 ann:2 bob:1 bob:2"]
+}
+
+test "a read waits until every client is past its end, and not just at it" {
+  var state = new_run(["ann", "bob", "cy"])
+  report(edit state, "ann", "READ 5 1 0, SAW 6 1 junk, TICK 7")
+  report(edit state, "bob", "END")
+  expect verdicts(edit state).is_empty()
+  report(edit state, "cy", "TICK 6")
+  expect verdicts(edit state).is_empty()
+  report(edit state, "cy", "TICK 7")
+  expect verdicts(edit state) == ["never written: ann:1"]
+}
+
+test "a read of an open write waits for its outcome, which decides who is at fault" {
+  var state = new_run(["ann", "bob"])
+  report(edit state, "ann", "WRITE 1 1 0, WROTE 2 1, WRITE 3 2 0, TICK 50")
+  report(edit state, "bob", "READ 4 1 0, SAW 5 1 ann:2, READ 6 2 0, SAW 7 2 ann:1, END")
+  expect verdicts(edit state).is_empty()
+
+  (outcome, verdict) = each(
+    ("FAILED 60 2", "failed write: ann:2 bob:1"),
+    ("WROTE 60 2", "stale: ann:1 ann:2 bob:1 bob:2"),
+    ("END", "stale: ann:1 ann:2 bob:1 bob:2"),
+  )
+  report(edit state, "ann", outcome)
+  expect verdicts(edit state) == [verdict]
+}
+
+test "an open write that nobody has read holds nothing up" {
+  var state = new_run(["ann"])
+  report(edit state, "ann", "WRITE 1 1 0, READ 2 2 0, SAW 3 2 junk, TICK 4")
+  expect verdicts(edit state) == ["never written: ann:2"]
+}
