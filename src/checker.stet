@@ -11,6 +11,21 @@ pub fn has_work(state: State, run: RunId) -> Bool {
   next_in_queue(state, run) is some(next) and is_ready(state, run, next, horizon(state, run))
 }
 
+// The names of the runs that have something ready to be checked.
+pub fn runs_with_work(state: State) -> List<Name> {
+  state.runs.all().filter_map(row => if has_work(state, row.value().id) { row.key() } else { none })
+}
+
+// Whether every client has ended, and all that they reported has been checked.
+pub fn is_done(state: State, run: RunId) -> Bool {
+  next_in_queue(state, run) is none and horizon(state, run) is none
+}
+
+// The open write, if there is one, whose outcome the next check needs.
+pub fn waiting_for(state: State, run: RunId) -> OperationId? {
+  awaited_write(state, run, try next_in_queue(state, run))
+}
+
 // Checks at most `limit` operations, since other changes have to wait meanwhile.
 pub fn check(edit state: State, name: Name, limit: Size) {
   var run = state.run(name)

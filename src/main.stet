@@ -10,6 +10,7 @@ import server/listener
 import server/saved_state
 import ./state { database }
 import ./talk
+import ./worker
 
 data Options is cli.Cli {
   listen: net.Address,  // where test clients and engineers connect
@@ -24,6 +25,7 @@ fn serve(address: net.Address) {
     port => Console.line("listening on {address.line_with_port(port)}"),
     connection => talk.handle_connection(edit connection),
     talk.send_goodbye,
+    background: worker.run,
   )
   if not has_listened { tasks.quit(1) }
 }

@@ -1,6 +1,8 @@
 // These tests run the real main on a simulated network, disk and clock.
 import tasks
-import server/scenarios { checkpoint, close, power_loss, send_sigterm, start, write_bytes }
+import server/scenarios {
+  checkpoint, close, power_loss, send_sigterm, set_disk_fault, start, wait, write_bytes,
+}
 
 with scenarios
 
@@ -23,6 +25,8 @@ fn refusal(connection: Str, lines: Str) -> Text {
 
   "not refused: {text}"
 }
+
+fn summary(connection: Str) -> Text { send(connection, "STATUS t").lines()[1] }
 
 test "runs survive a power failure" {
   with_server(() => {
@@ -70,8 +74,12 @@ test "each client's reports are counted, and can't go back in time" {
     expect send("engineer", "CREATE t ann bob") == "OK"
     expect refusal("ann", "JOIN t ann\nTICK 5\nTICK 5\nTICK 4\nTICK 9") == "backwards"
     expect refusal("bob", "JOIN t bob\nTICK 2\nEND\nTICK 3") == "ended"
-    expect send("engineer", "STATUS t")
-      == "OK 2\nann reporting time=5 reports=2 open=0\nbob ended time=2 reports=2 open=0"
+    expect send("engineer", "STATUS t") == """
+      OK 3
+      RUNNING checked=0 violations=0
+      ann reporting time=5 reports=2 open=0
+      bob ended time=2 reports=2 open=0
+      """
   })
 }
 
@@ -100,6 +108,38 @@ test "a line that a pulled cable cut short isn't a report" {
     _ = write_bytes("ann", "TICK 12", 1s)
     close("ann")
     expect send("ann", "JOIN t ann") == "OK 0"
+  })
+}
+
+test "reads are checked in the background, and the status says what's holding them up" {
+  with_server(() => {
+    _ = send("ann", "CREATE t ann bob\nJOIN t ann\nWRITE 1 1 0\nTICK 9")
+    _ = send("bob", "JOIN t bob\nREAD 2 1 0\nSAW 3 1 -\nREAD 4 2 0\nSAW 5 2 ann:1\nEND")
+    expect summary("engineer") == "RUNNING checked=1 violations=0 waiting_for=ann:1"
+    _ = send("ann", "FAILED 9 1")
+    expect summary("engineer") == "RUNNING checked=2 violations=1"
+    _ = send("ann", "END")
+    expect summary("engineer") == "DONE checked=2 violations=1"
+  })
+}
+
+test "runs with the same clients and blocks don't affect each other" {
+  with_server(() => {
+    _ = send("a", "CREATE s ann\nJOIN s ann\nWRITE 1 1 0\nWROTE 2 1\nTICK 3")
+    _ = send("b", "CREATE t ann\nJOIN t ann\nREAD 5 2 0\nSAW 6 2 -\nREAD 7 3 0\nSAW 8 3 ann:1\nEND")
+    expect summary("engineer") == "DONE checked=2 violations=1"
+  })
+}
+
+test "a report that can't be saved isn't acknowledged, and can be sent again" {
+  with_server(() => {
+    _ = send("ann", "CREATE t ann\nJOIN t ann\nREAD 1 1 0\nSAW 2 1 junk")
+    set_disk_fault(:full)
+    expect refusal("ann", "END") == "down"
+    set_disk_fault(:ok)
+    wait(5s)
+    expect send("ann again", "JOIN t ann\nEND") == "OK 2\nOK 3"
+    expect summary("engineer") == "DONE checked=1 violations=1"
   })
 }
 
