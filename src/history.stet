@@ -24,6 +24,14 @@ pub fn OperationId.text(self) -> Text { "{@client}:{@number}" }
 // What a block holds. Garbage is anything that isn't spelled as a tag.
 pub type Value = blank | tag(OperationId) | garbage(Text)
 
+pub fn Value.text(self) -> Text {
+  match self {
+    :blank => "-"
+    :tag(tag) => tag.text()
+    :garbage(text) => text
+  }
+}
+
 pub type Kind = write | read
 
 // An operation that has begun, and has no outcome yet.

@@ -28,6 +28,19 @@ fn refusal(connection: Str, lines: Str) -> Text {
 
 fn summary(connection: Str) -> Text { send(connection, "STATUS t").lines()[1] }
 
+fn receive(connection: Str) -> Text {
+  write_bytes(connection, "", 1s).bytes().utf8_lossy().trim_end()
+}
+
+const ann_writes = "WRITE 10 1 7\nWROTE 20 1\nWRITE 30 2 7\nWROTE 40 2"
+const bob_reads = "READ 50 1 7\nSAW 60 1 ann:1"
+const stale_read = """
+  VIOLATION 1 stale operations=3 bob:1 saw ann:1 in block 7, after ann:2 had replaced it
+    ann:1 WRITE block=7 start=10 end=20 WROTE
+    ann:2 WRITE block=7 start=30 end=40 WROTE
+    bob:1 READ block=7 start=50 end=60 SAW ann:1
+  """
+
 test "runs survive a power failure" {
   with_server(() => {
     expect send("engineer", "CREATE pull-2 ann bob\nCREATE pull-1 ann") == "OK\nOK"
@@ -143,9 +156,93 @@ test "a report that can't be saved isn't acknowledged, and can be sent again" {
   })
 }
 
-test "a shutdown doesn't wait for an idle connection" {
+test "a watcher gets a violation as soon as the last client is past it" {
+  with_server(() => {
+    expect send("engineer", "CREATE t ann bob\nWATCH t") == "OK\nOK"
+    _ = send("bob", "JOIN t bob\n{bob_reads}\nEND")
+    _ = send("ann", "JOIN t ann\n{ann_writes}\nTICK 60")
+    expect receive("engineer") == ""
+    _ = send("ann", "TICK 61")
+    expect receive("engineer") == stale_read
+
+    wait(30s)
+    expect receive("engineer") == "RUNNING checked=1 violations=1"
+    _ = send("ann", "END")
+    last = write_bytes("engineer", "", 1s)
+    expect last.bytes() == "DONE checked=1 violations=1\n" and last.is_closed()
+  })
+}
+
+test "a late watcher gets the violations after the last that it saw, each with its reason" {
+  with_server(() => {
+    _ = send("engineer", "CREATE t ann bob")
+    _ = send("ann", "JOIN t ann\nWRITE 1 1 7\nWRITE 1 2 7\nFAILED 2 1\nTIMEOUT 3 2\nEND")
+    _ = send("bob", "JOIN t bob")
+    reads = [(7, "old"), (7, "0xdead"), (7, "ann:1"), (8, "ann:2"), (7, "ann:2"), (7, "-")]
+    for i, (block, value) in reads {
+      _ = send("bob", "READ {i + 1}0 {i} {block}\nSAW {i + 1}5 {i} {value}")
+    }
+
+    _ = send("bob", "END")
+    expect send("engineer", "WATCH t 1") == """
+      OK
+      VIOLATION 2 impossible operations=1 bob:1 saw 0xdead in block 7, which nobody had begun to write
+        bob:1 READ block=7 start=20 end=25 SAW 0xdead
+      VIOLATION 3 impossible operations=2 bob:2 saw ann:1 in block 7, whose write failed
+        ann:1 WRITE block=7 start=1 end=2 FAILED
+        bob:2 READ block=7 start=30 end=35 SAW ann:1
+      VIOLATION 4 impossible operations=2 bob:3 saw ann:2 in block 8, which was written to block 7
+        ann:2 WRITE block=7 start=1 end=3 TIMEOUT
+        bob:3 READ block=8 start=40 end=45 SAW ann:2
+      VIOLATION 5 vanished operations=3 bob:5 saw a blank in block 7, after ann:2 had taken effect
+        ann:2 WRITE block=7 start=1 end=3 TIMEOUT
+        bob:4 READ block=7 start=50 end=55 SAW ann:2
+        bob:5 READ block=7 start=60 end=65 SAW -
+      DONE checked=6 violations=5
+      """
+    expect send("ahead", "WATCH t 99") == "OK\nDONE checked=6 violations=5"
+    expect refusal("lost", "WATCH u") == "no_run"
+  })
+}
+
+test "clients that report at the same time get the same verdict in any order" {
+  with_server(() => {
+    expect send("engineer", "CREATE t ann bob\nWATCH t") == "OK\nOK"
+    _ = simulate(
+      only: [],
+      () => tasks.all(
+        () => send("ann", "JOIN t ann\n{ann_writes}\nEND"),
+        () => send("bob", "JOIN t bob\n{bob_reads}\nEND"),
+      ),
+    )
+    expect receive("engineer") == "{stale_read}\nDONE checked=1 violations=1"
+  })
+}
+
+// This runs many times, with a crash, a power loss or a disk fault at each step in turn.
+test "whatever fails, acknowledged reports are kept, and resuming gives the same verdict" {
+  with_server(() => {
+    _ = send("ann", "CREATE t ann bob\nJOIN t ann\n{ann_writes}\nEND")
+    reports = "{bob_reads}\nEND"
+    replies = simulate(() => send("bob", "JOIN t bob\n{reports}"))
+    acknowledged =
+      replies.lines().filter_map(line => line.strip_prefix("OK ")?.to_int()).last() else 0
+
+    saved = send("bob again", "JOIN t bob").strip_prefix("OK ")?.to_int() else panic("no count")
+    expect saved >= acknowledged
+    for i in saved..3 { expect send("bob again", reports.lines()[i]) == "OK {i + 1}" }
+    wait(2s)
+
+    power_loss()
+    start([])
+    expect send("engineer", "WATCH t") == "OK\n{stale_read}\nDONE checked=1 violations=1"
+  })
+}
+
+test "a shutdown doesn't wait for an idle connection or a watcher" {
   with_server(() => {
     expect send("engineer", "RUNS") == "OK 0"
+    expect send("watcher", "CREATE t ann\nWATCH t") == "OK\nOK"
     since = checkpoint()
     send_sigterm()
     expect since.exit_codes() == [0]

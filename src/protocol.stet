@@ -8,6 +8,7 @@ pub type Command =
   | create(run: Name, clients: List<Name>)
   | list_runs
   | status(run: Name)
+  | watch(run: Name, after: Size)
   | join(run: Name, client: Name)
 
 // After JOIN, each line on the connection is a report.
@@ -26,6 +27,9 @@ pub fn parse_command(line: [u8]) -> Command {
     ["CREATE", run, ..] => :create(parse_name(run), words[2..].map(word => parse_name(word)))
     ["RUNS"] => :list_runs
     ["STATUS", run] => :status(parse_name(run))
+    ["WATCH", run] => :watch(parse_name(run), 0)
+    ["WATCH", run, after] =>
+      :watch(parse_name(run), Size.of(parse_number(after)) else fail Rejection.syntax)
     ["JOIN", run, client] => :join(parse_name(run), parse_name(client))
     else => fail Rejection.syntax
   }

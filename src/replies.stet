@@ -1,8 +1,9 @@
 // The text that engineers are sent.
 import ./checker
 import ./client { Client }
-import ./history { Name }
+import ./history { Name, Operation }
 import ./state { Run, State }
+import ./violation { Violation }
 
 pub fn listing(lines: [Text]) -> Text {
   "OK {lines.size}\n" + lines.map(line => "{line}\n").join("")
@@ -26,4 +27,39 @@ pub fn summary(state: State, run: Run) -> Text {
 
 fn describe_client(name: Name, client: Client, open: Int) -> Text {
   "{name} {client.status.name} time={client.time} reports={client.reports} open={open}"
+}
+
+// A heading, which says how many lines follow, and then a line for each operation.
+pub fn describe_violation(number: Size, found: Violation) -> Text {
+  evidence = found.evidence()
+  var text = "VIOLATION {number} {headline(found, evidence.size)}\n"
+  for operation in evidence { text.add("  {describe_operation(operation)}\n") }
+  text
+}
+
+fn headline(found: Violation, operations: Size) -> Text {
+  (kind, why) = match found.reason {
+    :never_written => ("impossible", "which nobody had begun to write")
+    :wrong_block(write) => ("impossible", "which was written to block {write.block}")
+    :failed_write(_) => ("impossible", "whose write failed")
+    :vanished(lost) => ("vanished", "after {lost.write.id.text()} had taken effect")
+    :stale(_, newer) => ("stale", "after {newer.write.id.text()} had replaced it")
+  }
+
+  :saw(value) = found.read.outcome else panic("only a read is accused")
+  seen = if value is :blank { "a blank" } else { value.text() }
+  "{kind} operations={operations} {found.read.id.text()} saw {seen} in block {found.read.block}, {why}"
+}
+
+// The outcome is in the words that the client reported it in.
+fn describe_operation(operation: Operation) -> Text {
+  Operation { id, block, start, end, outcome } = operation
+  (kind, answer) = match outcome {
+    :written => ("WRITE", "WROTE")
+    :write_failed => ("WRITE", "FAILED")
+    :write_timed_out => ("WRITE", "TIMEOUT")
+    :saw(value) => ("READ", "SAW {value.text()}")
+  }
+
+  "{id.text()} {kind} block={block} start={start} end={end} {answer}"
 }

@@ -9,6 +9,7 @@ import ./rejection { Rejection }
 import ./replies
 import ./reports
 import ./state { database }
+import ./watch
 
 const max_line_size = 64 << 10  // The longest CREATE fits.
 
@@ -37,6 +38,7 @@ fn run_commands(edit connection: listener.Connection) {
     connection.mark_idle()  // A shutdown doesn't wait for a connection that is between requests.
     command = protocol.parse_command(connection.read_line(max_line_size))
     run_command(edit connection, command)
+    if command is :watch(_, _) { return }  // Closing lets a tool such as nc exit with the run.
   }
 }
 
@@ -48,6 +50,7 @@ fn run_command(edit connection: listener.Connection, command: Command) {
     }
     :list_runs => connection.send(replies.listing(database.state().runs.all().keys()))
     :status(run) => connection.send(replies.status(database.state(), run))
+    :watch(run, after) => watch.follow(edit connection, run, after)
     :join(run, client) => collect_reports(edit connection, run, client)
   }
 }
