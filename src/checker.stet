@@ -63,6 +63,11 @@ fn awaited_write(state: State, run: RunId, read: Operation) -> OperationId? {
 fn check_operation(edit state: State, edit run: Run, operation: Operation) {
   if operation.is_write() { return add_witness(edit state, run.id, operation, operation) }
 
+  if may_have_lost_write(state, run.id, operation) {
+    run.reads_unjudged += 1
+    return
+  }
+
   run.reads_checked += 1
   write = if operation.outcome is :saw(:tag(tag)) { state.writes.get((run.id, tag)) } else { none }
   if judge(state, run.id, operation, write) is some(found) {
@@ -71,6 +76,12 @@ fn check_operation(edit state: State, edit run: Run, operation: Operation) {
   } else if write is some(source) {
     add_witness(edit state, run.id, source, operation)
   }
+}
+
+fn may_have_lost_write(state: State, run: RunId, read: Operation) -> Bool {
+  :saw(:tag(tag)) = read.outcome else return false
+  state.clients.get((run, tag.client)) is some(writer)
+    and writer.may_have_started(tag.number, read.end)
 }
 
 fn judge(state: State, run: RunId, read: Operation, write: Operation?) -> Violation? {

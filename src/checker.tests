@@ -1,4 +1,5 @@
 import ./helpers { check_all, new_run, report }
+import ./reports
 
 // Checks what can be checked, and lists each violation's reason and evidence.
 fn verdicts(edit state: State) -> List<Text> {
@@ -87,4 +88,20 @@ test "an open write that nobody has read holds nothing up" {
   var state = new_run(["ann"])
   report(edit state, "ann", "WRITE 1 1 0, READ 2 2 0, SAW 3 2 junk, TICK 4")
   expect verdicts(edit state) == ["never written: ann:2"]
+}
+
+test "a read of what an abandoned client may have written isn't judged, but the rest are" {
+  var state = new_run(["ann", "bob"])
+  report(edit state, "ann", "WRITE 1 1 0, WROTE 2 1, WRITE 3 5 0, TICK 10")
+  report(edit state, "bob", "READ 8 1 0, SAW 9 1 ann:6")    // Ann would have reported that write.
+  report(edit state, "bob", "READ 9 2 0, SAW 10 2 ann:6")   // She may have begun it at 10.
+  report(edit state, "bob", "READ 11 3 0, SAW 12 3 ann:4")  // She skipped that number.
+  report(edit state, "bob", "READ 13 4 0, SAW 14 4 ann:5")  // Her open write may have landed.
+  report(edit state, "bob", "READ 15 5 0, SAW 16 5 ann:1, END")
+  expect verdicts(edit state) == ["never written: bob:1"]
+
+  reports.abandon(edit state, "t", "ann")
+  expect verdicts(edit state)
+    == ["never written: bob:1", "never written: bob:3", "stale: ann:1 ann:5 bob:4 bob:5"]
+  expect (state.run("t").reads_checked, state.run("t").reads_unjudged) == (4, 1)
 }

@@ -4,7 +4,7 @@ import server/store
 import ./history { OperationNumber, Time }
 import ./rejection { Rejection }
 
-pub type Status = reporting | ended
+pub type Status = reporting | ended | abandoned
 
 pub type Client {
   pub readonly status: Status = :reporting,
@@ -33,7 +33,7 @@ pub fn Client.report_at(edit self, time: Time) {
     if (old self).is_past(moment) { @is_past(moment) and (fails or time > moment) }
   }
 
-  if @status is not :reporting { fail Rejection.ended }
+  @check_is_reporting()
   if time < @time { fail Rejection.backwards }
   @time = time
   @reports += 1
@@ -59,6 +59,25 @@ pub fn Client.has_reached(self, number: OperationNumber) -> Bool {
 pub fn Client.end(edit self) {
   @report_at(@time)
   @status = :ended
+}
+
+// Gives up on the reports that the client hasn't sent.
+pub fn Client.abandon(edit self) {
+  @check_is_reporting()
+  @status = :abandoned
+}
+
+fn Client.check_is_reporting(self) {
+  match @status {
+    :reporting => {}
+    :ended => fail Rejection.ended
+    :abandoned => fail Rejection.abandoned
+  }
+}
+
+// Whether the client may have started this operation by `moment`, and been lost before it said so.
+pub fn Client.may_have_started(self, number: OperationNumber, moment: Time) -> Bool {
+  @status is :abandoned and not @has_reached(number) and @time <= moment
 }
 
 // Whether this is a state that the client may reach from `earlier`.

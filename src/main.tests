@@ -219,6 +219,21 @@ test "clients that report at the same time get the same verdict in any order" {
   })
 }
 
+test "a run waits for a silent client until it's abandoned, and then hears no more from it" {
+  with_server(() => {
+    _ = send("ann", "CREATE t ann bob\nJOIN t ann\n{ann_writes}")
+    _ = send("bob", "JOIN t bob\n{bob_reads}\nREAD 70 2 7\nSAW 80 2 ann:3\nEND")
+    wait(1m)
+    expect summary("engineer") == "RUNNING checked=0 violations=0"
+    expect send("engineer", "ABANDON t ann") == "OK"
+    expect send("engineer", "WATCH t") == "OK\n{stale_read}\nDONE checked=1 violations=1 unjudged=1"
+
+    expect refusal("ann", "WRITE 45 3 7") == "abandoned"
+    expect refusal("a", "ABANDON t bob") == "ended"
+    expect refusal("b", "ABANDON t cy") == "no_client"
+  })
+}
+
 // This runs many times, with a crash, a power loss or a disk fault at each step in turn.
 test "whatever fails, acknowledged reports are kept, and resuming gives the same verdict" {
   with_server(() => {

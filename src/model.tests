@@ -4,6 +4,7 @@ import random { Rng }
 import ./checker
 import ./helpers { check_all, new_run, report }
 import ./history { Name, Operation, OperationId, Outcome, Time, Value }
+import ./reports
 import ./violation { Violation }
 
 const clients: List<Name> = ["ann", "bob", "cy"]
@@ -149,6 +150,26 @@ test "violations, their evidence and their order don't depend on arrival" (seed:
     operations = random_history(edit rng)
     first = violations_found(operations, edit rng)
     for _ in 0..3 { expect violations_found(operations, edit rng) == first }
+  }
+}
+
+test "losing a client's last reports never gets working storage accused" (seed: u64) {
+  var rng = random.new(seed)
+  for _ in 0..10 {
+    history = random_history(edit rng)
+    bad = bad_reads(history)
+    operations = history.filter(it => not bad.has(it))
+
+    var state = new_run(clients)
+    for name in clients {
+      lines = stream(operations, name)
+      report(edit state, name, lines[..rng.between(1, lines.size - 1)].join(","))
+      check_all(edit state)
+      reports.abandon(edit state, "t", name)
+    }
+
+    check_all(edit state)
+    expect checker.is_done(state, state.run("t").id) and state.violations.size() == 0
   }
 }
 

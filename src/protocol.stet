@@ -9,6 +9,7 @@ pub type Command =
   | list_runs
   | status(run: Name)
   | watch(run: Name, after: Size)
+  | abandon(run: Name, client: Name)
   | join(run: Name, client: Name)
 
 // After JOIN, each line on the connection is a report.
@@ -30,6 +31,7 @@ pub fn parse_command(line: [u8]) -> Command {
     ["WATCH", run] => :watch(parse_name(run), 0)
     ["WATCH", run, after] =>
       :watch(parse_name(run), Size.of(parse_number(after)) else fail Rejection.syntax)
+    ["ABANDON", run, client] => :abandon(parse_name(run), parse_name(client))
     ["JOIN", run, client] => :join(parse_name(run), parse_name(client))
     else => fail Rejection.syntax
   }

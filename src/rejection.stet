@@ -8,6 +8,7 @@ pub table Rejection | message: Str {
   no_client         | "the run has no such client"
   replaced          | "this client has joined again on another connection"
   ended             | "this client's reports have ended"
+  abandoned         | "this client has been abandoned"
   backwards         | "the time is before that of this client's last report"
   old_number        | "an operation's number has to be above this client's earlier ones"
   not_open          | "no such operation is waiting for its outcome"

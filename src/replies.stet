@@ -21,6 +21,7 @@ pub fn status(state: State, name: Name) -> Text {
 pub fn summary(state: State, run: Run) -> Text {
   phase = if checker.is_done(state, run.id) { "DONE" } else { "RUNNING" }
   var line = "{phase} checked={run.reads_checked} violations={state.violations.count_under(run.id)}"
+  if run.reads_unjudged > 0 { line.add(" unjudged={run.reads_unjudged}") }
   if checker.waiting_for(state, run.id) is some(write) { line.add(" waiting_for={write.text()}") }
   line
 }

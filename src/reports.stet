@@ -46,6 +46,15 @@ pub fn record(edit state: State, session: Session, report: Report) -> Size {
   client.reports
 }
 
+// Stops waiting for a client that isn't coming back.
+pub fn abandon(edit state: State, run_name: Name, name: Name) {
+  run = state.run(run_name).id
+  edit client = state.clients.get_to_edit((run, name)) else fail Rejection.no_client
+  client.abandon()
+  time = client.time
+  time_out_open_operations(edit state, run, name, time)
+}
+
 fn finish(edit state: State, run: RunId, id: OperationId, end: Time, answer: Answer) {
   started = state.open.get((run, id.client, id.number)) else fail Rejection.not_open
   known_outcome = outcome_of(started.kind, answer)

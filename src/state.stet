@@ -13,7 +13,11 @@ const max_clients_per_run = 1_000
 pub type RunId = distinct Int
 
 // A run is one storage test. Its rows in the other tables are kept under its id.
-pub data Run { id: RunId, reads_checked: Size = 0 }
+pub data Run {
+  id: RunId,
+  reads_checked: Size = 0,
+  reads_unjudged: Size = 0,  // They saw a tag that an abandoned client may have written.
+}
 
 pub data LandedIndexes { held_until: store.Index<(RunId, Block, Time)> }
 

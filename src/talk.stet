@@ -51,6 +51,14 @@ fn run_command(edit connection: listener.Connection, command: Command) {
     :list_runs => connection.send(replies.listing(database.state().runs.all().keys()))
     :status(run) => connection.send(replies.status(database.state(), run))
     :watch(run, after) => watch.follow(edit connection, run, after)
+    :abandon(run, client) => {
+      database.change(rules.no_caller(), (state, tx) => {
+        tx.allow_when_full()  // A run that has filled the collector can still be brought to an end.
+        reports.abandon(edit state, run, client)
+      })
+
+      connection.send("OK\n")
+    }
     :join(run, client) => collect_reports(edit connection, run, client)
   }
 }
