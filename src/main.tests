@@ -234,6 +234,19 @@ test "a run waits for a silent client until it's abandoned, and then hears no mo
   })
 }
 
+test "a dropped run's clients and watchers can't mistake a new run of that name for it" {
+  with_server(() => {
+    _ = send("ann", "CREATE t ann\nJOIN t ann\nREAD 1 1 0\nSAW 2 1 junk\nTICK 3")
+    _ = send("watcher", "WATCH t")
+    expect send("engineer", "DROP t\nCREATE t ann") == "OK\nOK"
+    expect send("new ann", "JOIN t ann") == "OK 0"
+    expect receive("watcher") == "ERR no_run there's no such run"
+    expect refusal("ann", "TICK 4") == "no_run"
+    expect summary("engineer") == "RUNNING checked=0 violations=0"
+    expect refusal("engineer", "DROP t\nDROP t") == "no_run"
+  })
+}
+
 // This runs many times, with a crash, a power loss or a disk fault at each step in turn.
 test "whatever fails, acknowledged reports are kept, and resuming gives the same verdict" {
   with_server(() => {

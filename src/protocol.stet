@@ -10,6 +10,7 @@ pub type Command =
   | status(run: Name)
   | watch(run: Name, after: Size)
   | abandon(run: Name, client: Name)
+  | drop(run: Name)
   | join(run: Name, client: Name)
 
 // After JOIN, each line on the connection is a report.
@@ -32,6 +33,7 @@ pub fn parse_command(line: [u8]) -> Command {
     ["WATCH", run, after] =>
       :watch(parse_name(run), Size.of(parse_number(after)) else fail Rejection.syntax)
     ["ABANDON", run, client] => :abandon(parse_name(run), parse_name(client))
+    ["DROP", run] => :drop(parse_name(run))
     ["JOIN", run, client] => :join(parse_name(run), parse_name(client))
     else => fail Rejection.syntax
   }

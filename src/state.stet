@@ -40,6 +40,8 @@ pub data State {
   landed: store.Table<(RunId, OperationId), Landed, store.InMemory, LandedIndexes> = store.Table(),
   // A run's violations are numbered from 1.
   violations: store.Table<(RunId, Size), Violation> = store.Table(),
+  // The runs that have been dropped, and still have rows to be removed.
+  dropped: store.Table<RunId, Name> = store.Table(),
 }
 
 pub State is store.Tables
@@ -56,8 +58,11 @@ pub State is saved_state.Stored {
 
     tx.guard_rule("a client never takes back what it has reported", clients_advance)
 
-    verdicts_stand = after.violations.all_old_rows(before.violations, _ => false)
-    tx.guard_rule("a violation is never changed or withdrawn", verdicts_stand)
+    verdicts_stand = after.violations.all_changes(before.violations, (key, was, _) => {
+      was is none or before.dropped.has(key.0)
+    })
+
+    tx.guard_rule("a violation is never changed or withdrawn while its run exists", verdicts_stand)
   }
 }
 
@@ -76,3 +81,23 @@ pub fn State.create_run(edit self, name: Name, clients: [Name]) {
 }
 
 pub fn State.run(self, name: Name) -> Run { @runs.get(name) else fail Rejection.no_run }
+
+// The name is free at once. A run may have too many rows for one change, so `sweep` removes those.
+pub fn State.drop_run(edit self, name: Name) {
+  id = @run(name).id
+  @runs.remove(name)
+  _ = @clients.remove_range(:under(id))
+  @dropped.insert(id, name)
+}
+
+// Removes at most `limit` rows of a dropped run.
+pub fn State.sweep(edit self, limit: Int) {
+  run = @dropped.all().limit(1).keys().pop() else return
+  var left = limit
+  left -= @open.remove_range(:under(run), left).size
+  left -= @queue.remove_range(:under(run), left).size
+  left -= @writes.remove_range(:under(run), left).size
+  left -= @landed.remove_range(:under(run), left).size
+  left -= @violations.remove_range(:under(run), left).size
+  if left > 0 { @dropped.remove(run) }
+}

@@ -59,6 +59,14 @@ fn run_command(edit connection: listener.Connection, command: Command) {
 
       connection.send("OK\n")
     }
+    :drop(run) => {
+      database.change(rules.no_caller(), (state, tx) => {
+        tx.allow_when_full()  // This is how room is made.
+        state.drop_run(run)
+      })
+
+      connection.send("OK\n")
+    }
     :join(run, client) => collect_reports(edit connection, run, client)
   }
 }

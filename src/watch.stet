@@ -3,6 +3,7 @@
 import server/listener
 import ./checker
 import ./history { Name }
+import ./rejection { Rejection }
 import ./replies
 import ./state { database, RunId, State }
 
@@ -45,13 +46,16 @@ pub fn follow(edit connection: listener.Connection, name: Name, after: Size) {
 }
 
 fn next_update(state: State, name: Name, run: RunId, sent: Size) -> Update {
+  current = state.run(name)
+  if current.id != run { fail Rejection.no_run }  // It was dropped, and its name was used again.
+
   rows = state.violations.all().under(run).after((run, sent)).limit(violations_per_send).to_list()
   if rows.last() is some(((_, last), _)) {
     texts = rows.map((((_, number), found)) => replies.describe_violation(number, found))
     return :violations(texts.join(""), last)
   }
 
-  summary = replies.summary(state, state.run(name))
+  summary = replies.summary(state, current)
   if checker.is_done(state, run) { :done(summary) } else { :running(summary) }
 }
 
