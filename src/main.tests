@@ -115,6 +115,15 @@ test "a client that joins again resumes, and what lingers on its old connection 
   })
 }
 
+test "reports that arrive together are each answered, up to the first bad one" {
+  with_server(() => {
+    _ = send("ann", "CREATE t ann\nJOIN t ann")
+    replies = send("ann", "TICK 1\r\nTICK 2\nWROTE 3 1\nTICK 4").lines()
+    expect replies == ["OK 1", "OK 2", "ERR not_open no such operation is waiting for its outcome"]
+    expect send("again", "JOIN t ann\nTICK 2") == "OK 2\nOK 3"
+  })
+}
+
 test "a line that a pulled cable cut short isn't a report" {
   with_server(() => {
     expect send("ann", "CREATE t ann\nJOIN t ann") == "OK\nOK 0"

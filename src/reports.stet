@@ -19,6 +19,23 @@ pub fn join(edit state: State, run_name: Name, name: Name) -> (Session, Size) {
   (Session { run, client: name, join: client.joins }, client.reports)
 }
 
+// The client's count of reports after each line that was accepted, and why the next one wasn't.
+pub data Receipt { counts: List<Size>, refusal: Rejection? }
+
+// The lines before a refused one are kept, so it doesn't matter how the network grouped them.
+pub fn record_lines(edit state: State, session: Session, lines: [List<u8>]) -> Receipt {
+  var counts = List<Size>()
+  for line in lines {
+    count = record(edit state, session, protocol.parse_report(line)) catch reason {
+      return Receipt { counts, refusal: reason }
+    }
+
+    counts.push(count)
+  }
+
+  Receipt { counts, refusal: none }
+}
+
 // Returns how many of the client's reports there now are. A refused one changes nothing.
 pub fn record(edit state: State, session: Session, report: Report) -> Size {
   Session { run, client: name, .. } = session

@@ -12,6 +12,7 @@ import ./state { database }
 import ./watch
 
 const max_line_size = 64 << 10  // The longest CREATE fits.
+const max_batch_size = 2_000
 
 pub const options: listener.Options = listener.Options {
   idle_timeout: 5m,
@@ -79,11 +80,26 @@ fn collect_reports(edit connection: listener.Connection, run: Name, client: Name
   connection.send("OK {saved}\n")
   loop {
     connection.mark_idle()
-    report = protocol.parse_report(connection.read_line(max_line_size))
-    count =
-      database.change(rules.no_caller(), (state, _) => reports.record(edit state, session, report))
-    connection.send("OK {count}\n")
+    lines = read_batch(edit connection)
+    receipt = database.change(
+      rules.no_caller(),
+      (state, _) => reports.record_lines(edit state, session, lines),
+    )
+    connection.send(receipt.counts.map(count => "OK {count}\n").join(""))
+    if receipt.refusal is some(reason) { fail reason }
   }
+}
+
+// Waits for a line, and adds the whole ones that came with it, so that they share a sync.
+fn read_batch(edit connection: listener.Connection) -> List<List<u8>> {
+  var lines: List<List<u8>> = [connection.read_line(max_line_size)]
+  while lines.size < max_batch_size
+      and connection.buffered().find('\n') is some(size)
+      and size <= max_line_size {
+    lines.push(connection.read_line(max_line_size))
+  }
+
+  lines
 }
 
 pub fn send_goodbye(socket: net.Conn, reason: listener.EndReason) {

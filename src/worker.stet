@@ -5,7 +5,7 @@ import server/rules
 import ./checker
 import ./state { database }
 
-const operations_per_change = 5_000
+const operations_per_change = 4_000
 const rows_per_sweep = 10_000
 const retry_delay = 1s
 
