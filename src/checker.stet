@@ -7,6 +7,10 @@ import ./landed { Landed }
 import ./state { Run, RunId, State }
 import ./violation { Violation }
 
+// A read is compared with the writes that overlap it. Where those are very many, a call of `check`
+// stops early.
+const max_comparisons = 100_000
+
 pub fn has_work(state: State, run: RunId) -> Bool {
   next_in_queue(state, run) is some(next) and is_ready(state, run, next, horizon(state, run))
 }
@@ -28,13 +32,14 @@ pub fn waiting_for(state: State, run: RunId) -> OperationId? {
 
 // Checks at most `limit` operations, since other changes have to wait meanwhile.
 pub fn check(edit state: State, name: Name, limit: Size) {
-  var run = state.run(name)
+  var run = state.run(name), comparisons = 0
   reported_until = horizon(state, run.id)
   for _ in 0..limit {
     next = next_in_queue(state, run.id) else break
     if not is_ready(state, run.id, next, reported_until) { break }
     state.queue.remove((run.id, next.end, next.id))
-    check_operation(edit state, edit run, next)
+    check_operation(edit state, edit run, next, edit comparisons)
+    if comparisons >= max_comparisons { break }
   }
 
   state.runs.put(name, run)
@@ -60,7 +65,7 @@ fn awaited_write(state: State, run: RunId, read: Operation) -> OperationId? {
   if started.kind is :write and started.start <= read.end { tag } else { none }
 }
 
-fn check_operation(edit state: State, edit run: Run, operation: Operation) {
+fn check_operation(edit state: State, edit run: Run, operation: Operation, edit comparisons: Int) {
   if operation.is_write() { return add_witness(edit state, run.id, operation, operation) }
 
   if may_have_lost_write(state, run.id, operation) {
@@ -70,7 +75,7 @@ fn check_operation(edit state: State, edit run: Run, operation: Operation) {
 
   run.reads_checked += 1
   write = if operation.outcome is :saw(:tag(tag)) { state.writes.get((run.id, tag)) } else { none }
-  if judge(state, run.id, operation, write) is some(found) {
+  if judge(state, run.id, operation, write, edit comparisons) is some(found) {
     // A bad read is no witness, or it would get the correct reads after it accused too.
     state.violations.insert((run.id, state.violations.count_under(run.id) + 1), found)
   } else if write is some(source) {
@@ -84,24 +89,48 @@ fn may_have_lost_write(state: State, run: RunId, read: Operation) -> Bool {
     and writer.may_have_started(tag.number, read.end)
 }
 
-fn judge(state: State, run: RunId, read: Operation, write: Operation?) -> Violation? {
-  if read.outcome is :saw(:blank) { return find_missed_write(state, run, read, none) }
+fn judge(
+  state: State,
+  run: RunId,
+  read: Operation,
+  write: Operation?,
+  edit comparisons: Int,
+) -> Violation? {
+  if read.outcome is :saw(:blank) {
+    return find_missed_write(state, run, read, none, edit comparisons)
+  }
+
   if violation.impossible_value(read, write) is some(found) { return found }
 
   // If this read is the first to show that the write took effect, it may only just have done so.
   source = write else panic("a possible value has a write")
-  find_missed_write(state, run, read, try state.landed.get((run, source.id)))
+  find_missed_write(state, run, read, try state.landed.get((run, source.id)), edit comparisons)
 }
 
 // Looks among the tags that were on the block after the one that the read saw had landed.
-fn find_missed_write(state: State, run: RunId, read: Operation, seen: Landed?) -> Violation? {
+fn find_missed_write(
+  state: State,
+  run: RunId,
+  read: Operation,
+  seen: Landed?,
+  edit comparisons: Int,
+) -> Violation? {
   var candidates = state.landed.all_by(it => it.held_until).under((run, read.block))
   if seen is some(older) {
     candidates = candidates.after((run, read.block, older.landed_by()))
   }
 
+  // A tag that was on the block at or after the read's start is newer than any that landed before
+  // that start. Witnesses never contradict each other, so none of those older tags was held after
+  // the newer one had landed. That saves a slow read from visiting every write made while it ran.
+  var last_chance = Int.max_value()
   for row in take candidates {
-    if violation.missed_write(read, seen, row.value()) is some(found) { return found }
+    newer = row.value()
+    if newer.held_until() > last_chance { break }
+
+    comparisons += 1
+    if violation.missed_write(read, seen, newer) is some(found) { return found }
+    if newer.held_until() >= read.start { last_chance = min(last_chance, newer.landed_by()) }
   }
 
   none

@@ -105,3 +105,30 @@ test "a read of what an abandoned client may have written isn't judged, but the 
     == ["never written: bob:1", "never written: bob:3", "stale: ann:1 ann:5 bob:4 bob:5"]
   expect (state.run("t").reads_checked, state.run("t").reads_unjudged) == (4, 1)
 }
+
+// Returns how many reads one call of `check` gets through, once the writes have been checked.
+fn reads_checked_at_once(writes: [Text]) -> Size {
+  var state = new_run(["ann", "bob"])
+  report(edit state, "ann", "{writes.join(",")}, END")
+  report(edit state, "bob", "{List.filled_by(500, i => "READ 2 {i} 0").join(",")}, TICK 9000")
+  check_all(edit state)
+  report(edit state, "bob", "{List.filled_by(500, i => "SAW 9000 {i} -").join(",")}, END")
+  check(edit state, "t", 500)
+  state.run("t").reads_checked
+}
+
+test "a slow read isn't compared with every write that came and went while it ran" {
+  writes = List.filled_by(500, i => "WRITE {2 * i + 3} {i} 0, WROTE {2 * i + 4} {i}")
+  expect reads_checked_at_once(writes) == 500
+}
+
+test "reads that overlap very many writes at once are checked a few at a time" {
+  writes = List.filled_by(500, i => "WRITE 1 {i} 0") + List.filled_by(500, i => "WROTE 3 {i}")
+  expect reads_checked_at_once(writes) == 200
+}
+
+test "a slow read is still convicted by a write whose last witness comes after other writes" {
+  writes = "WRITE 1 1 0, WRITE 1 2 0, WROTE 2 1, WROTE 2 2, WRITE 6 3 0, WROTE 8 3"
+  reads = "READ 5 1 0, READ 8 2 0, SAW 9 2 ann:2, SAW 20 1 ann:1"
+  expect verdicts_on(writes, reads) == ["stale: ann:1 ann:2 bob:1 bob:2"]
+}
