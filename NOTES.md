@@ -22,3 +22,24 @@
 5. No verdict depends on which client's reports arrived first, and none is ever changed.
 6. A report that was acknowledged is never lost or counted twice, whatever happens to the
    connection or the collector.
+
+## Other rules
+- One operation is before another only if it ended strictly before the other started. A client is
+  past a moment only once it has reported a later time, or has ended or been abandoned.
+- Reads are judged in the order that they ended, and ties go by client name and then by number. If
+  two reads contradict each other, the later in that order is accused.
+- An accused read is never evidence against another. Each bad read is a violation of its own, even
+  if one lost write caused many.
+- A read of a write that is still open waits for that write's outcome, and so do the run's later
+  reads.
+- A read that saw a tag before its write began lists only itself as evidence, since that write may
+  not have been reported yet.
+- A read that failed or timed out is ignored, and isn't counted as checked.
+- An operation has one outcome. An acknowledgment that comes after `TIMEOUT` is refused.
+- An abandoned client's open operations have timed out, and its later reports are refused.
+- When a client joins again, reports on its older connections are refused.
+- A refused report changes nothing, and those before it are kept. After `ERR down`, some reports
+  that got no reply may have been saved, and joining again says how many.
+- There can be 10,000 runs, 1,000 clients in a run and 10,000 open operations for each client. A
+  line can have 64 KiB. A connection that's silent for five minutes is closed, unless it's watching.
+- When memory is nearly full, reports get `ERR down`. Checking, watching, `ABANDON` and `DROP` go on.
