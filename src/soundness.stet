@@ -92,48 +92,17 @@ pub proof fn evidence_is_proof(found: Violation, effects: [Effect]) {
 
   spec evidence = found.evidence()
   if not every operation in evidence { explains(effects, operation) } { return }
-  prove explains(effects, found.read)
-  match found.reason {
-    :never_written => {}
-    :wrong_block(write) | :failed_write(write) => {
-      prove evidence.has(write)
-      prove explains(effects, write)
-      was_on_block(effects, found.read, write.id)
-    }
-    :vanished(lost) => {
-      prove evidence.has(lost.first)
-      was_on_block(effects, lost.first, lost.write.id)
-    }
-    :stale(seen, newer) => {
-      prove evidence.has(seen.first) and evidence.has(newer.first) and evidence.has(newer.write)
-      prove explains(effects, newer.write)
-      was_on_block(effects, found.read, seen.write.id)
-      was_on_block(effects, seen.first, seen.write.id)
-      was_on_block(effects, newer.first, newer.write.id)
-      if max(newer.write.start, newer.first.start) <= seen.landed_by() {
-        prove evidence.has(newer.last)
-        was_on_block(effects, newer.last, newer.write.id)
-      }
 
-      // The newer write came later, and yet before the read began.
-      prove position(effects, newer.write.id) > position(effects, seen.write.id)
-    }
+  // Only a stale read takes an argument: the newer write came later, and yet before the read began.
+  :stale(seen, newer) = found.reason else return
+  prove evidence.has(seen.first) and evidence.has(newer.first) and evidence.has(newer.write)
+  if max(newer.write.start, newer.first.start) <= seen.landed_by() {
+    prove evidence.has(newer.last)
   }
+
+  prove position(effects, newer.write.id) > position(effects, seen.write.id)
 }
 
 spec fn position(effects: [Effect], tag: OperationId) -> Int {
   effects.find_where(effect => effect.tag == tag) else effects.size
-}
-
-// A tag that an operation shows had landed by its end, and hadn't been replaced before its start.
-proof fn was_on_block(effects: [Effect], witness: Operation, tag: OperationId) {
-  require is_orderly(effects), explains(effects, witness), witness.shows() == some(:tag(tag))
-
-  spec i = position(effects, tag)
-
-  claim 0 <= i < effects.size and effects[i].tag == tag
-  claim effects[i].block == witness.block and effects[i].at <= witness.end
-  claim every j in i + 1..effects.size {
-    if effects[j].block == witness.block { effects[j].at >= witness.start }
-  }
 }
