@@ -4,12 +4,59 @@ import random { Rng }
 import ./checker
 import ./helpers { check_all, new_run, report }
 import ./history { Name, Operation, OperationId, Outcome, Time, Value }
+import ./protocol { Answer, Report }
 import ./reports
 import ./violation { Violation }
 
 const clients: List<Name> = ["ann", "bob", "cy"]
 
+// All that one client reports, in order.
+data Stream { client: Name, reports: List<Report> }
+
+// What an engineer is told once a run is done.
+data Verdicts { violations: List<Violation>, checked: Size }
+
 // ## The model
+
+// Pairs each start with its answer. What has none timed out at its client's last report.
+fn reported(streams: [Stream]) -> List<Operation> {
+  var operations = List<Operation>()
+  for stream in streams {
+    for sent in stream.reports {
+      :start(start, number, kind, block) = sent else continue
+      (end, answer) = stream.answer_to(number) else (stream.last_time(), Answer.timed_out)
+      outcome: Outcome = match answer {
+        :saw(value) => :saw(value)
+        :failed | :timed_out if kind is :read => continue
+        :wrote => :written
+        :failed => :write_failed
+        :timed_out => :write_timed_out
+      }
+
+      id = OperationId { client: stream.client, number }
+      operations.push(Operation { id, block, start, end, outcome })
+    }
+  }
+
+  operations
+}
+
+fn Stream.answer_to(self, number: Int) -> (Time, Answer)? {
+  for sent in @reports {
+    if sent is :finish(end, finished, answer) and finished == number { return (end, answer) }
+  }
+
+  none
+}
+
+fn Stream.last_time(self) -> Time { @reports.filter_map(time_of).max() else 0 }
+
+fn time_of(sent: Report) -> Time? {
+  match sent {
+    :start(time, _, _, _) | :finish(time, _, _) | :tick(time) => time
+    :end => none
+  }
+}
 
 fn is_explainable(operations: [Operation]) -> Bool {
   can_order(operations.filter(it => it.outcome is not :write_failed), [:blank, :blank])
@@ -52,7 +99,7 @@ fn bad_reads(operations: [Operation]) -> List<Operation> {
 
 // There are few times and blocks, so that ties and overlaps are common.
 fn random_history(edit rng: Rng) -> List<Operation> {
-  starts = List.filled_by(rng.between(2, 10), _ => rng.below(16)).sorted()
+  starts = List.filled_by(rng.between(2, 12), _ => rng.below(16)).sorted()
   var operations = List<Operation>()
   for number, start in starts {
     outcomes: List<Outcome> = [:written, :write_timed_out, :write_failed, :saw(:blank)]
@@ -77,35 +124,55 @@ fn random_history(edit rng: Rng) -> List<Operation> {
   operations
 }
 
-// One client's reports, with ticks among them.
-fn stream(operations: [Operation], client: Name) -> List<Text> {
-  var timed = List<(Time, Text)>()
-  for operation in operations.filter(it => it.id.client == client) {
-    Operation { id, block, start, end, outcome } = operation
-    kind = if outcome is :saw(_) { "READ" } else { "WRITE" }
-    timed.push((start, "{kind} {start} {id.number} {block}"))
-    timed.push(
-      (
-        end,
-        match outcome {
-          :written => "WROTE {end} {id.number}"
-          :write_failed => "FAILED {end} {id.number}"
-          :write_timed_out => "TIMEOUT {end} {id.number}"
-          :saw(:blank) => "SAW {end} {id.number} -"
-          :saw(:tag(tag)) => "SAW {end} {id.number} {tag.client}:{tag.number}"
-          :saw(:garbage(text)) => "SAW {end} {id.number} {text}"
-        },
-      )
-    )
+// The clients' reports of a history, with ticks among them. Some reads fail or time out after all,
+// and some operations are left open at the end.
+fn random_streams(history: [Operation], edit rng: Rng) -> List<Stream> {
+  var streams = List<Stream>()
+  for client in clients {
+    var timed = List<Report>()
+    for operation in history.filter(it => it.id.client == client) {
+      Operation { id, block, start, end, outcome } = operation
+      timed.push(:start(start, id.number, if outcome is :saw(_) { :read } else { :write }, block))
+      if rng.chance(0.07) { continue }
+
+      answer: Answer = match outcome {
+        :written => :wrote
+        :write_failed => :failed
+        :write_timed_out => :timed_out
+        :saw(_) if rng.chance(0.1) => if rng.chance(0.5) { :failed } else { :timed_out }
+        :saw(value) => :saw(value)
+      }
+
+      timed.push(:finish(end, id.number, answer))
+    }
+
+    for time in 0..30 by 5 { timed.push(:tick(time)) }
+    streams.push(Stream { client, reports: timed.sorted_by(it => time_of(it) else 0) + [:end] })
   }
 
-  for time in 0..30 by 5 { timed.push((time, "TICK {time}")) }
-  timed.sorted_by(it => it.0).map(it => it.1) + ["END"]
+  streams
+}
+
+fn random_run(edit rng: Rng) -> List<Stream> { random_streams(random_history(edit rng), edit rng) }
+
+fn spell(sent: Report) -> Text {
+  match sent {
+    :start(time, number, :write, block) => "WRITE {time} {number} {block}"
+    :start(time, number, :read, block) => "READ {time} {number} {block}"
+    :finish(time, number, :wrote) => "WROTE {time} {number}"
+    :finish(time, number, :failed) => "FAILED {time} {number}"
+    :finish(time, number, :timed_out) => "TIMEOUT {time} {number}"
+    :finish(time, number, :saw(:blank)) => "SAW {time} {number} -"
+    :finish(time, number, :saw(:tag(tag))) => "SAW {time} {number} {tag.client}:{tag.number}"
+    :finish(time, number, :saw(:garbage(text))) => "SAW {time} {number} {text}"
+    :tick(time) => "TICK {time}"
+    :end => "END"
+  }
 }
 
 // Delivers the clients' reports at random and uneven speeds, and checks at random points.
-fn violations_found(operations: [Operation], edit rng: Rng) -> List<Violation> {
-  var state = new_run(clients), unsent = clients.map(name => stream(operations, name).reversed())
+fn collect(streams: [Stream], edit rng: Rng) -> Verdicts {
+  var state = new_run(clients), unsent = streams.map(it => it.reports.map(spell).reversed())
   speeds = clients.map(_ => F64(1 << rng.below(6)))
   while unsent.any(lines => not lines.is_empty()) {
     sender = rng.weighted(List.filled_by(3, i => speeds[i] * F64(unsent[i].size)))
@@ -115,7 +182,9 @@ fn violations_found(operations: [Operation], edit rng: Rng) -> List<Violation> {
   }
 
   check_all(edit state)
-  state.violations.all().values()
+  run = state.run("t")
+  expect checker.is_done(state, run.id) and state.open.size() == 0
+  Verdicts { violations: state.violations.all().values(), checked: run.reads_checked }
 }
 
 // ## Tests
@@ -123,18 +192,21 @@ fn violations_found(operations: [Operation], edit rng: Rng) -> List<Violation> {
 test "the reads that are flagged are exactly those that no order explains" (seed: u64) {
   var rng = random.new(seed)
   for _ in 0..10 {
-    operations = random_history(edit rng)
-    found = violations_found(operations, edit rng)
-    expect found.map(it => it.read) == bad_reads(operations)
-    expect found.is_empty() == is_explainable(operations)
+    streams = random_run(edit rng)
+    operations = reported(streams)
+    verdicts = collect(streams, edit rng)
+    expect verdicts.violations.map(it => it.read) == bad_reads(operations)
+    expect verdicts.violations.is_empty() == is_explainable(operations)
+    expect verdicts.checked == operations.count(it => it.outcome is :saw(_))
   }
 }
 
 test "the evidence was really reported, and only the accused read makes it impossible" (seed: u64) {
   var rng = random.new(seed)
   for _ in 0..10 {
-    operations = random_history(edit rng)
-    for found in violations_found(operations, edit rng) {
+    streams = random_run(edit rng)
+    operations = reported(streams)
+    for found in collect(streams, edit rng).violations {
       evidence = found.evidence()
       expect evidence.all(it => operations.has(it))
       expect Set.of(evidence.map(it => it.id)).size == evidence.size
@@ -147,9 +219,9 @@ test "the evidence was really reported, and only the accused read makes it impos
 test "violations, their evidence and their order don't depend on arrival" (seed: u64) {
   var rng = random.new(seed)
   for _ in 0..5 {
-    operations = random_history(edit rng)
-    first = violations_found(operations, edit rng)
-    for _ in 0..3 { expect violations_found(operations, edit rng) == first }
+    streams = random_run(edit rng)
+    first = collect(streams, edit rng)
+    for _ in 0..3 { expect collect(streams, edit rng) == first }
   }
 }
 
@@ -158,14 +230,13 @@ test "losing a client's last reports never gets working storage accused" (seed: 
   for _ in 0..10 {
     history = random_history(edit rng)
     bad = bad_reads(history)
-    operations = history.filter(it => not bad.has(it))
 
     var state = new_run(clients)
-    for name in clients {
-      lines = stream(operations, name)
-      report(edit state, name, lines[..rng.between(1, lines.size - 1)].join(","))
+    for stream in random_streams(history.filter(it => not bad.has(it)), edit rng) {
+      lines = stream.reports.map(spell)
+      report(edit state, stream.client, lines[..rng.between(1, lines.size - 1)].join(","))
       check_all(edit state)
-      reports.abandon(edit state, "t", name)
+      reports.abandon(edit state, "t", stream.client)
     }
 
     check_all(edit state)
@@ -175,10 +246,25 @@ test "losing a client's last reports never gets working storage accused" (seed: 
 
 test "the random histories reach every kind of violation, and clean runs too" {
   var rng = random.new(1)
-  runs = List.filled_by(400, _ => violations_found(random_history(edit rng), edit rng))
+  runs = List.filled_by(400, _ => collect(random_run(edit rng), edit rng).violations)
   reasons = runs.flat_map(found => found.map(it => it.reason))
   expect runs.count(found => found.is_empty()) >= 40
   expect reasons.count(it => it is :stale(_, _)) >= 40
   expect reasons.any(it => it is :vanished(_)) and reasons.any(it => it is :never_written)
   expect reasons.any(it => it is :wrong_block(_)) and reasons.any(it => it is :failed_write(_))
+}
+
+test "the random histories leave reads and writes open, and have reads that find out nothing" {
+  var rng = random.new(1), endings = List<Text>()
+  for stream in List.filled_by(400, _ => random_run(edit rng)).flat_map(streams => streams) {
+    for sent in stream.reports {
+      :start(_, number, kind, _) = sent else continue
+      ending = if stream.answer_to(number) is some((_, answer)) { "{answer}" } else { "open" }
+      endings.push("{kind.name} {ending}")
+    }
+  }
+
+  for ending in ["read open", "write open", "read failed", "read timed_out"] {
+    expect endings.count(it => it == ending) >= 20
+  }
 }
