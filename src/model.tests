@@ -10,11 +10,11 @@ import ./violation { Violation }
 
 const clients: List<Name> = ["ann", "bob", "cy"]
 
-// All that one client reports, in order.
+// All that one client reports, in order. Without an END, the client is lost and gets abandoned.
 data Stream { client: Name, reports: List<Report> }
 
 // What an engineer is told once a run is done.
-data Verdicts { violations: List<Violation>, checked: Size }
+data Verdicts { violations: List<Violation>, checked: Size, unjudged: Size }
 
 // ## The model
 
@@ -56,6 +56,18 @@ fn time_of(sent: Report) -> Time? {
     :start(time, _, _, _) | :finish(time, _, _) | :tick(time) => time
     :end => none
   }
+}
+
+// Whether the read saw a tag whose write a lost client could still have reported, as starting by
+// the read's end, with its times and its numbers in order.
+fn is_unjudgeable(read: Operation, streams: [Stream]) -> Bool {
+  :saw(:tag(tag)) = read.outcome else return false
+  writer = streams.first_where(it => it.client == tag.client) else return false
+  writer.reports.all(sent => match sent {
+    :start(time, number, _, _) => time <= read.end and number < tag.number
+    :finish(time, _, _) | :tick(time) => time <= read.end
+    :end => false
+  })
 }
 
 fn is_explainable(operations: [Operation]) -> Bool {
@@ -155,6 +167,19 @@ fn random_streams(history: [Operation], edit rng: Rng) -> List<Stream> {
 
 fn random_run(edit rng: Rng) -> List<Stream> { random_streams(random_history(edit rng), edit rng) }
 
+// Loses at least one client, at any point from before its first report to just before its END.
+fn random_lossy_run(edit rng: Rng) -> List<Stream> {
+  var streams = random_run(edit rng)
+  unlucky = rng.below(streams.size)
+  for index, edit stream in streams {
+    if index == unlucky or rng.chance(0.3) {
+      stream.reports.truncate(rng.below(stream.reports.size))
+    }
+  }
+
+  streams
+}
+
 fn spell(sent: Report) -> Text {
   match sent {
     :start(time, number, :write, block) => "WRITE {time} {number} {block}"
@@ -170,21 +195,34 @@ fn spell(sent: Report) -> Text {
   }
 }
 
-// Delivers the clients' reports at random and uneven speeds, and checks at random points.
+// What happens for a client: each of its reports arrives, and if it's lost it is then abandoned.
+fn Stream.steps(self) -> List<Text> {
+  @reports.map(spell) + if @reports.has(:end) { List<Text>() } else { ["ABANDON"] }
+}
+
+// Takes the clients' steps at random and uneven speeds, and checks at random points.
 fn collect(streams: [Stream], edit rng: Rng) -> Verdicts {
-  var state = new_run(clients), unsent = streams.map(it => it.reports.map(spell).reversed())
+  var state = new_run(clients), unsent = streams.map(it => it.steps().reversed())
   speeds = clients.map(_ => F64(1 << rng.below(6)))
   while unsent.any(lines => not lines.is_empty()) {
     sender = rng.weighted(List.filled_by(3, i => speeds[i] * F64(unsent[i].size)))
       else panic("one is left")
-    report(edit state, clients[sender], unsent[sender].pop() else panic("it had a weight"))
+    match unsent[sender].pop() else panic("it had a weight") {
+      "ABANDON" => reports.abandon(edit state, "t", clients[sender])
+      line => report(edit state, clients[sender], line)
+    }
+
     checker.check(edit state, "t", rng.below(4))
   }
 
   check_all(edit state)
   run = state.run("t")
   expect checker.is_done(state, run.id) and state.open.size() == 0
-  Verdicts { violations: state.violations.all().values(), checked: run.reads_checked }
+  Verdicts {
+    violations: state.violations.all().values(),
+    checked: run.reads_checked,
+    unjudged: run.reads_unjudged,
+  }
 }
 
 // ## Tests
@@ -198,13 +236,27 @@ test "the reads that are flagged are exactly those that no order explains" (seed
     expect verdicts.violations.map(it => it.read) == bad_reads(operations)
     expect verdicts.violations.is_empty() == is_explainable(operations)
     expect verdicts.checked == operations.count(it => it.outcome is :saw(_))
+    expect verdicts.unjudged == 0
+  }
+}
+
+test "with clients lost, each read is judged as usual or else counted as unjudged" (seed: u64) {
+  var rng = random.new(seed)
+  for _ in 0..10 {
+    streams = random_lossy_run(edit rng)
+    operations = reported(streams)
+    judged = operations.filter(it => not is_unjudgeable(it, streams))
+    verdicts = collect(streams, edit rng)
+    expect verdicts.violations.map(it => it.read) == bad_reads(judged)
+    expect verdicts.checked == judged.count(it => it.outcome is :saw(_))
+    expect verdicts.unjudged == operations.size - judged.size
   }
 }
 
 test "the evidence was really reported, and only the accused read makes it impossible" (seed: u64) {
   var rng = random.new(seed)
-  for _ in 0..10 {
-    streams = random_run(edit rng)
+  for round in 0..20 {
+    streams = if round < 10 { random_run(edit rng) } else { random_lossy_run(edit rng) }
     operations = reported(streams)
     for found in collect(streams, edit rng).violations {
       evidence = found.evidence()
@@ -220,6 +272,15 @@ test "violations, their evidence and their order don't depend on arrival" (seed:
   var rng = random.new(seed)
   for _ in 0..5 {
     streams = random_run(edit rng)
+    first = collect(streams, edit rng)
+    for _ in 0..3 { expect collect(streams, edit rng) == first }
+  }
+}
+
+test "verdicts don't depend on arrival or on the moment that a client is abandoned" (seed: u64) {
+  var rng = random.new(seed)
+  for _ in 0..5 {
+    streams = random_lossy_run(edit rng)
     first = collect(streams, edit rng)
     for _ in 0..3 { expect collect(streams, edit rng) == first }
   }
@@ -267,4 +328,11 @@ test "the random histories leave reads and writes open, and have reads that find
   for ending in ["read open", "write open", "read failed", "read timed_out"] {
     expect endings.count(it => it == ending) >= 20
   }
+}
+
+test "the runs with lost clients reach unjudged reads, and violations beside them" {
+  var rng = random.new(1)
+  runs = List.filled_by(400, _ => collect(random_lossy_run(edit rng), edit rng))
+  expect runs.count(it => it.unjudged > 0) >= 40
+  expect runs.count(it => it.unjudged > 0 and not it.violations.is_empty()) >= 10
 }
