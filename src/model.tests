@@ -94,10 +94,17 @@ fn can_order(remaining: [Operation], blocks: List<Value>) -> Bool {
 // A read is bad if no order explains it along with the writes and the good reads that ended
 // earlier.
 fn bad_reads(operations: [Operation]) -> List<Operation> {
+  reads_that_misfit(operations, (good, read) => is_explainable(good + [read]))
+}
+
+fn reads_that_misfit(
+  operations: [Operation],
+  fits: fn([Operation], Operation) -> Bool,
+) -> List<Operation> {
   var good = operations.filter(it => it.outcome is not :saw(_)), bad = List<Operation>()
   for read in operations.sorted_by(it => (it.end, it.id)) {
     if read.outcome is not :saw(_) { continue }
-    if is_explainable(good.filter(it => it.block == read.block) + [read]) {
+    if fits(good.filter(it => it.block == read.block), read) {
       good.push(read)
     } else {
       bad.push(read)
@@ -105,6 +112,32 @@ fn bad_reads(operations: [Operation]) -> List<Operation> {
   }
 
   bad
+}
+
+// A long history has too many orders to try. There a read fits unless its value had to be on the
+// block both before and after some other. A test compares this with the search.
+fn fits_without_cycle(good: [Operation], read: Operation) -> Bool {
+  :saw(value) = read.outcome else panic("only a read is tried")
+  has_source = good.any(it => {
+    value == :tag(it.id) and it.outcome is :written | :write_timed_out and it.start <= read.end
+  })
+
+  if value is not :blank and not has_source { return false }
+
+  (own, others) =
+    (good.filter(it => value_of(it) == value) + [read], good.filter(it => value_of(it) != value))
+  others.filter(other => own.any(it => is_sure_to_precede(other, it))).all(earlier => {
+    rival = others.filter(it => value_of(it) == value_of(earlier))
+    value is not :blank and not own.any(it => rival.any(later => is_sure_to_precede(it, later)))
+  })
+}
+
+fn value_of(operation: Operation) -> Value {
+  if operation.outcome is :saw(value) { value } else { :tag(operation.id) }
+}
+
+fn is_sure_to_precede(earlier: Operation, later: Operation) -> Bool {
+  earlier.outcome is :written | :saw(_) and earlier.end < later.start
 }
 
 // ## Random histories
@@ -131,6 +164,38 @@ fn random_history(edit rng: Rng) -> List<Operation> {
     is_any = rng.chance(0.1)
     source = rng.choice(writes.filter(it => is_any or it.start <= operation.end))
     operation.outcome = :saw(if source is some(write) { :tag(write.id) } else { :garbage("junk") })
+  }
+
+  operations
+}
+
+// One busy block, on storage that sometimes returns one of its last few values. Some operations are
+// slow, so that many others come and go while they run.
+fn long_history(edit rng: Rng) -> List<Operation> {
+  var operations = List<Operation>(), effects = List<(Time, Size)>()
+  for number in 0..80 {
+    duration = rng.below(if rng.chance(0.7) { 4 } else { 40 })
+    outcomes: List<Outcome> = [:written, :write_timed_out, :saw(:blank)]
+    operations.push(Operation {
+      id: OperationId { client: clients[rng.below(3)], number },
+      block: 0,
+      start: number,
+      end: number + duration,
+      outcome: outcomes[rng.weighted([4.0, 1.0, 6.0]) else 0],
+    })
+
+    effects.push((number + rng.below(duration + 1), number))
+  }
+
+  var values: List<Value> = [:blank]
+  for (_, number) in effects.sorted() {
+    edit operation = operations[number]
+    if operation.outcome is :saw(_) {
+      age = if rng.chance(0.8) { 0 } else { rng.below(min(values.size, 6)) }
+      operation.outcome = :saw(values[values.size - 1 - age])
+    } else {
+      values.push(:tag(operation.id))
+    }
   }
 
   operations
@@ -240,6 +305,21 @@ test "the reads that are flagged are exactly those that no order explains" (seed
   }
 }
 
+test "looking for a cycle finds the same bad reads as trying every order" (seed: u64) {
+  var rng = random.new(seed)
+  for _ in 0..10 {
+    operations = reported(random_run(edit rng))
+    expect reads_that_misfit(operations, fits_without_cycle) == bad_reads(operations)
+  }
+}
+
+test "on a long history with slow operations, exactly the bad reads are flagged" (seed: u64) {
+  var rng = random.new(seed)
+  streams = random_streams(long_history(edit rng), edit rng)
+  expect collect(streams, edit rng).violations.map(it => it.read)
+    == reads_that_misfit(reported(streams), fits_without_cycle)
+}
+
 test "with clients lost, each read is judged as usual or else counted as unjudged" (seed: u64) {
   var rng = random.new(seed)
   for _ in 0..10 {
@@ -335,4 +415,12 @@ test "the runs with lost clients reach unjudged reads, and violations beside the
   runs = List.filled_by(400, _ => collect(random_lossy_run(edit rng), edit rng))
   expect runs.count(it => it.unjudged > 0) >= 40
   expect runs.count(it => it.unjudged > 0 and not it.violations.is_empty()) >= 10
+}
+
+test "the long histories have slow reads that are stale" {
+  var rng = random.new(1)
+  runs =
+    List.filled_by(50, _ => collect(random_streams(long_history(edit rng), edit rng), edit rng))
+  stale = runs.flat_map(it => it.violations).filter(it => it.reason is :stale(_, _))
+  expect stale.size >= 50 and stale.count(it => it.read.end - it.read.start >= 10) >= 5
 }
