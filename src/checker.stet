@@ -32,9 +32,13 @@ pub fn waiting_for(state: State, run: RunId) -> OperationId? {
 
 // Checks at most `limit` operations, since other changes have to wait meanwhile.
 pub fn check(edit state: State, name: Name, limit: Size) {
+  claim state.extends(old state)
+
   var run = state.run(name), comparisons = 0
   reported_until = horizon(state, run.id)
   for _ in 0..limit {
+    invariant state.extends(old state)
+
     next = next_in_queue(state, run.id) else break
     if not is_ready(state, run.id, next, reported_until) { break }
     state.queue.remove((run.id, next.end, next.id))

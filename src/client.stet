@@ -82,8 +82,20 @@ pub fn Client.may_have_started(self, number: OperationNumber, moment: Time) -> B
 
 // Whether this is a state that the client may reach from `earlier`.
 pub fn Client.follows(self, earlier: Client) -> Bool {
-  if earlier.status is :reporting { return @time >= earlier.time and @reports >= earlier.reports }
-  self == Client { ..earlier, joins: @joins }
+  claim every moment: Time {
+    if result and earlier.is_past(moment) { @is_past(moment) }
+  }
+
+  claim every number: OperationNumber {
+    if result and earlier.has_reached(number) { @has_reached(number) }
+  }
+
+  claim if result { @reports >= earlier.reports and @joins >= earlier.joins }
+
+  if @joins < earlier.joins { return false }
+  if earlier.status is not :reporting { return self == Client { ..earlier, joins: @joins } }
+  if earlier.last_started is some(number) and not @has_reached(number) { return false }
+  @time >= earlier.time and @reports >= earlier.reports
 }
 
 // Returns the first moment that some client hasn't reported past, or none if all have ended.

@@ -14,8 +14,9 @@ pub type Session { run: RunId, client: Name, join: Size }
 // Returns the new session, and how many of the client's reports are saved.
 pub fn join(edit state: State, run_name: Name, name: Name) -> (Session, Size) {
   run = state.run(run_name).id
-  edit client = state.clients.get_to_edit((run, name)) else fail Rejection.no_client
+  var client = state.clients.get((run, name)) else fail Rejection.no_client
   client.join()
+  state.clients.put((run, name), client)
   (Session { run, client: name, join: client.joins }, client.reports)
 }
 
@@ -24,8 +25,12 @@ pub data Receipt { counts: List<Size>, refusal: Rejection? }
 
 // The lines before a refused one are kept, so it doesn't matter how the network grouped them.
 pub fn record_lines(edit state: State, session: Session, lines: [List<u8>]) -> Receipt {
+  claim state.extends(old state)
+
   var counts = List<Size>()
   for line in lines {
+    invariant state.extends(old state)
+
     count = record(edit state, session, protocol.parse_report(line)) catch reason {
       return Receipt { counts, refusal: reason }
     }
@@ -38,6 +43,8 @@ pub fn record_lines(edit state: State, session: Session, lines: [List<u8>]) -> R
 
 // Returns how many of the client's reports there now are. A refused one changes nothing.
 pub fn record(edit state: State, session: Session, report: Report) -> Size {
+  claim state.extends(old state)
+
   Session { run, client: name, .. } = session
   var client = state.clients.get((run, name)) else fail Rejection.no_run
   if client.joins != session.join { fail Rejection.replaced }
@@ -65,11 +72,13 @@ pub fn record(edit state: State, session: Session, report: Report) -> Size {
 
 // Stops waiting for a client that isn't coming back.
 pub fn abandon(edit state: State, run_name: Name, name: Name) {
+  claim state.extends(old state)
+
   run = state.run(run_name).id
-  edit client = state.clients.get_to_edit((run, name)) else fail Rejection.no_client
+  var client = state.clients.get((run, name)) else fail Rejection.no_client
   client.abandon()
-  time = client.time
-  time_out_open_operations(edit state, run, name, time)
+  time_out_open_operations(edit state, run, name, client.time)
+  state.clients.put((run, name), client)
 }
 
 fn finish(edit state: State, run: RunId, id: OperationId, end: Time, answer: Answer) {
@@ -97,7 +106,11 @@ fn outcome_of(kind: Kind, answer: Answer) -> Outcome? {
 
 // Nobody will ever know how the operations that a client leaves open turned out.
 fn time_out_open_operations(edit state: State, run: RunId, client: Name, time: Time) {
+  claim state.extends(old state) and identical(state.clients, old state.clients)
+
   for (_, _, number) in state.open.all().under((run, client)).keys() {
+    invariant state.extends(old state) and identical(state.clients, old state.clients)
+
     finish(edit state, run, OperationId { client, number }, time, :timed_out)
   }
 }

@@ -49,21 +49,73 @@ pub State is store.Tables
 pub const database = saved_state.Database<State>.new()
 
 pub State is saved_state.Stored {
-  // This runs after every change, and nothing is saved if a rule is broken.
+  // These are proved for every change, including any that's added later. They also run after each
+  // one, and nothing is saved if one is broken.
   fn rules(before: State, after: State, edit tx: saved_state.Tx) {
     clients_advance = after.clients.all_changes(before.clients, (_, was, now) => match (was, now) {
       (some(earlier), some(later)) => later.follows(earlier)
       else => true
     })
 
-    tx.guard_rule("a client never takes back what it has reported", clients_advance)
+    kept_clients = tx.keeps_rule("a client never takes back what it has reported", clients_advance)
+    proved require kept_clients
+
+    // A run that gained or lost a client would be checked too early.
+    rosters_stand = after.clients.all_changes(before.clients, (key, was, now) => {
+      (was is not none or Int(key.0) > before.runs_created)
+        and (now is not none or after.dropped.has(key.0))
+    })
+
+    kept_rosters =
+      tx.keeps_rule("a run has the same clients for as long as it exists", rosters_stand)
+    proved require kept_rosters
+
+    writes_stand = after.writes.all_changes(before.writes, (key, was, _) => {
+      was is none or before.dropped.has(key.0)
+    })
+
+    kept_writes =
+      tx.keeps_rule("a write is never changed or removed while its run exists", writes_stand)
+    proved require kept_writes
 
     verdicts_stand = after.violations.all_changes(before.violations, (key, was, _) => {
       was is none or before.dropped.has(key.0)
     })
 
-    tx.guard_rule("a violation is never changed or withdrawn while its run exists", verdicts_stand)
+    kept_verdicts = tx.keeps_rule(
+      "a violation is never changed or withdrawn while its run exists",
+      verdicts_stand,
+    )
+    proved require kept_verdicts
+
+    // The rules above let a dropped run's rows go, so only a run that's gone may count as dropped.
+    drops_are_real = after.dropped.all_changes(before.dropped, (id, _, now) => {
+      name = now else return true
+      before.runs.get(name)?.id == id and not after.runs.has(name)
+    })
+
+    kept_drops = tx.keeps_rule("a run counts as dropped only once it's gone", drops_are_real)
+    proved require kept_drops
   }
+}
+
+// Whether these are the same runs and clients as `earlier` had, with nothing taken back.
+pub spec fn State.extends(self, earlier: State) -> Bool {
+  @runs_created == earlier.runs_created
+    and identical(@dropped, earlier.dropped)
+    and (every key: (RunId, Name) {
+      if earlier.clients.row(key) is some(was) {
+        @clients.row(key) is some(now) and now.follows(was)
+      } else {
+        @clients.row(key) is none
+      }
+    })
+    and (every key: (RunId, OperationId) {
+      if earlier.writes.row(key) is some(write) { identical(@writes.row(key), some(write)) }
+    })
+    and (every key: (RunId, Size) {
+      if earlier.violations.row(key) is some(found) { identical(@violations.row(key), some(found)) }
+    })
 }
 
 // The clients are named in advance, since otherwise nobody could tell when all had reported.
@@ -77,7 +129,14 @@ pub fn State.create_run(edit self, name: Name, clients: [Name]) {
   @runs_created += 1
   id = RunId(@runs_created)
   @runs.insert(name, Run { id })
-  for client in clients { @clients.insert((id, client), Client()) }
+  for client in clients {
+    invariant every key: (RunId, Name) {
+      identical(@clients.row(key), (old @clients).row(key))
+        or (key.0 == id and (old @clients).row(key) is none)
+    }
+
+    @clients.insert((id, client), Client())
+  }
 }
 
 pub fn State.run(self, name: Name) -> Run { @runs.get(name) else fail Rejection.no_run }

@@ -57,6 +57,27 @@ test "a client's reports can't be taken back" {
   expect not is_allowed(busy_run(), after => after.clients.put((RunId(1), "ann"), Client()))
 }
 
+test "a run can't lose or gain a client, except by being dropped" {
+  state = busy_run()
+  expect not is_allowed(state, after => after.clients.remove((RunId(1), "ann")))
+  expect not is_allowed(state, after => after.clients.put((RunId(1), "bob"), Client()))
+  expect is_allowed(state, after => after.drop_run("t") catch _ { panic("the run exists") })
+}
+
+test "a write can't be changed or removed" {
+  state = busy_run()
+  (key, write) = state.writes.all().to_list()[0]
+  expect not is_allowed(state, after => after.writes.remove(key))
+  expect not is_allowed(state, after => after.writes.put(key, Operation {
+    ..write,
+    outcome: :write_failed,
+  }))
+}
+
+test "a run that still exists can't be marked as dropped" {
+  expect not is_allowed(busy_run(), after => after.dropped.put(RunId(1), "t"))
+}
+
 test "there can be 10000 runs, but no more" {
   var state = State {}
   for i in 0..10_000 { state.create_run("run-{i}", ["ann"]) }
