@@ -5,6 +5,7 @@ import ./client
 import ./history { Name, Operation, OperationId, Time }
 import ./landed { Landed }
 import ./state { Run, RunId, State }
+import ./timing
 import ./violation { Violation }
 
 // A read is compared with the writes that overlap it. Where those are very many, a call of `check`
@@ -32,12 +33,13 @@ pub fn waiting_for(state: State, run: RunId) -> OperationId? {
 
 // Checks at most `limit` operations, since other changes have to wait meanwhile.
 pub fn check(edit state: State, name: Name, limit: Size) {
-  claim state.extends(old state)
+  claim only_checks(old state, state)
 
   var run = state.run(name), comparisons = 0
+  spec id = run.id
   reported_until = horizon(state, run.id)
   for _ in 0..limit {
-    invariant state.extends(old state)
+    invariant only_checks(old state, state) and run.id == id
 
     next = next_in_queue(state, run.id) else break
     if not is_ready(state, run.id, next, reported_until) { break }
@@ -49,7 +51,23 @@ pub fn check(edit state: State, name: Name, limit: Size) {
   state.runs.put(name, run)
 }
 
+// What any number of checks may do to the state.
+spec fn only_checks(before: State, after: State) -> Bool {
+  after.extends(before)
+    and timing.checks_nothing_early(before, after)
+    and identical(after.clients, before.clients)
+    and identical(after.open, before.open)
+    and identical(after.writes, before.writes)
+    and every key: (RunId, Time, OperationId) {
+      after.queue.row(key) is none or after.queue.row(key) == before.queue.row(key)
+    }
+}
+
 fn horizon(state: State, run: RunId) -> Time? {
+  claim every moment: Time {
+    client.is_before(moment, result) == timing.all_are_past(state, run, moment)
+  }
+
   client.horizon(state.clients.all().under(run).values())
 }
 
@@ -70,6 +88,9 @@ fn awaited_write(state: State, run: RunId, read: Operation) -> OperationId? {
 }
 
 fn check_operation(edit state: State, edit run: Run, operation: Operation, edit comparisons: Int) {
+  proved require timing.all_are_past(state, run.id, operation.end)
+  claim only_checks(old state, state) and run.id == old run.id
+
   if operation.is_write() { return add_witness(edit state, run.id, operation, operation) }
 
   if may_have_lost_write(state, run.id, operation) {

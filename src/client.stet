@@ -19,7 +19,9 @@ pub Client is store.Row, Equal
 pub fn Client.new() -> Client { Client {} }
 
 // A client that has reported at a moment may have more to say about that same moment.
-spec fn Client.is_past(self, moment: Time) -> Bool { @status is not :reporting or @time > moment }
+pub spec fn Client.is_past(self, moment: Time) -> Bool {
+  @status is not :reporting or @time > moment
+}
 
 pub fn Client.join(edit self) { @joins += 1 }
 

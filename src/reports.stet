@@ -4,6 +4,7 @@ import ./history { Kind, Name, Operation, OperationId, Outcome, Started, Time }
 import ./protocol { Answer, Report }
 import ./rejection { Rejection }
 import ./state { RunId, State }
+import ./timing
 
 const max_open_per_client = 10_000
 
@@ -25,11 +26,11 @@ pub data Receipt { counts: List<Size>, refusal: Rejection? }
 
 // The lines before a refused one are kept, so it doesn't matter how the network grouped them.
 pub fn record_lines(edit state: State, session: Session, lines: [List<u8>]) -> Receipt {
-  claim state.extends(old state)
+  claim only_records(old state, state)
 
   var counts = List<Size>()
   for line in lines {
-    invariant state.extends(old state)
+    invariant only_records(old state, state)
 
     count = record(edit state, session, protocol.parse_report(line)) catch reason {
       return Receipt { counts, refusal: reason }
@@ -43,7 +44,7 @@ pub fn record_lines(edit state: State, session: Session, lines: [List<u8>]) -> R
 
 // Returns how many of the client's reports there now are. A refused one changes nothing.
 pub fn record(edit state: State, session: Session, report: Report) -> Size {
-  claim state.extends(old state)
+  claim only_records(old state, state)
 
   Session { run, client: name, .. } = session
   var client = state.clients.get((run, name)) else fail Rejection.no_run
@@ -72,7 +73,7 @@ pub fn record(edit state: State, session: Session, report: Report) -> Size {
 
 // Stops waiting for a client that isn't coming back.
 pub fn abandon(edit state: State, run_name: Name, name: Name) {
-  claim state.extends(old state)
+  claim only_records(old state, state)
 
   run = state.run(run_name).id
   var client = state.clients.get((run, name)) else fail Rejection.no_client
@@ -106,11 +107,22 @@ fn outcome_of(kind: Kind, answer: Answer) -> Outcome? {
 
 // Nobody will ever know how the operations that a client leaves open turned out.
 fn time_out_open_operations(edit state: State, run: RunId, client: Name, time: Time) {
-  claim state.extends(old state) and identical(state.clients, old state.clients)
+  proved require timing.may_report_at(state, run, client, time)
+  claim only_records(old state, state) and identical(state.clients, old state.clients)
 
   for (_, _, number) in state.open.all().under((run, client)).keys() {
-    invariant state.extends(old state) and identical(state.clients, old state.clients)
+    invariant only_records(old state, state) and identical(state.clients, old state.clients)
 
     finish(edit state, run, OperationId { client, number }, time, :timed_out)
   }
+}
+
+// What any number of reports may do to the state.
+spec fn only_records(before: State, after: State) -> Bool {
+  after.extends(before)
+    and timing.records_nothing_late(before, after)
+    and identical(after.violations, before.violations)
+    and every key: (RunId, Time, OperationId) {
+      if before.queue.row(key) is not none { after.queue.row(key) is not none }
+    }
 }

@@ -5,6 +5,7 @@ import ./client { Client }
 import ./history { Block, Name, Operation, OperationId, OperationNumber, Started, Time }
 import ./landed { Landed }
 import ./rejection { Rejection }
+import ./timing
 import ./violation { Violation }
 
 const max_runs = 10_000
@@ -49,8 +50,8 @@ pub State is store.Tables
 pub const database = saved_state.Database<State>.new()
 
 pub State is saved_state.Stored {
-  // These are proved for every change, including any that's added later. They also run after each
-  // one, and nothing is saved if one is broken.
+  // These are proved for every change, including any that's added later. The named ones also run
+  // after each one, and nothing is saved if one is broken.
   fn rules(before: State, after: State, edit tx: saved_state.Tx) {
     clients_advance = after.clients.all_changes(before.clients, (_, was, now) => match (was, now) {
       (some(earlier), some(later)) => later.follows(earlier)
@@ -96,6 +97,12 @@ pub State is saved_state.Stored {
 
     kept_drops = tx.keeps_rule("a run counts as dropped only once it's gone", drops_are_real)
     proved require kept_drops
+
+    // These are only proved, so they cost nothing as the collector runs.
+    if not tx.skips_proof {
+      proved require timing.records_nothing_late(before, after)
+      proved require timing.checks_nothing_early(before, after)
+    }
   }
 }
 
