@@ -1,6 +1,6 @@
 // Records what clients report. Whether a report is accepted depends only on that client's earlier
 // reports, and never on another client's.
-import ./history { Kind, Name, Operation, OperationId, Outcome, Started, Time }
+import ./history { Kind, Name, Operation, OperationId, OperationNumber, Outcome, Started, Time }
 import ./protocol { Answer, Report }
 import ./rejection { Rejection }
 import ./state { RunId, State }
@@ -14,6 +14,17 @@ pub type Session { run: RunId, client: Name, join: Size }
 
 // Returns the new session, and how many of the client's reports are saved.
 pub fn join(edit state: State, run_name: Name, name: Name) -> (Session, Size) {
+  claim if succeeds {
+    (session, saved) = result
+    state.runs.row(run_name)?.id == session.run
+      and session.client == name
+      and saved == saved_reports(old state, session)
+      and saved == saved_reports(state, session)
+      and state.clients.row((session.run, name))?.joins == session.join
+      and (old state).clients.row((session.run, name)) is some(was)
+      and session.join > was.joins
+  }
+
   run = state.run(run_name).id
   var client = state.clients.get((run, name)) else fail Rejection.no_client
   client.join()
@@ -28,9 +39,16 @@ pub data Receipt { counts: List<Size>, refusal: Rejection? }
 pub fn record_lines(edit state: State, session: Session, lines: [List<u8>]) -> Receipt {
   claim only_records(old state, state)
 
+  // Each line that was accepted is counted once, and acknowledged with its own count.
+  claim (result.refusal is none) == (result.counts.size == lines.size)
+  claim saved_reports(state, session) == saved_reports(old state, session) + result.counts.size
+  claim every i, count in result.counts { count == saved_reports(old state, session) + i + 1 }
+
   var counts = List<Size>()
-  for line in lines {
-    invariant only_records(old state, state)
+  for done, line in lines {
+    invariant only_records(old state, state) and counts.size == done
+    invariant saved_reports(state, session) == saved_reports(old state, session) + done
+    invariant every i, count in counts { count == saved_reports(old state, session) + i + 1 }
 
     count = record(edit state, session, protocol.parse_report(line)) catch reason {
       return Receipt { counts, refusal: reason }
@@ -45,6 +63,13 @@ pub fn record_lines(edit state: State, session: Session, lines: [List<u8>]) -> R
 // Returns how many of the client's reports there now are. A refused one changes nothing.
 pub fn record(edit state: State, session: Session, report: Report) -> Size {
   claim only_records(old state, state)
+  claim succeeds == is_acceptable(old state, session, report)
+  claim if fails { identical(state, old state) }
+  claim if succeeds {
+    result == saved_reports(old state, session) + 1
+      and result == saved_reports(state, session)
+      and is_recorded(old state, state, session, report)
+  }
 
   Session { run, client: name, .. } = session
   var client = state.clients.get((run, name)) else fail Rejection.no_run
@@ -74,6 +99,12 @@ pub fn record(edit state: State, session: Session, report: Report) -> Size {
 // Stops waiting for a client that isn't coming back.
 pub fn abandon(edit state: State, run_name: Name, name: Name) {
   claim only_records(old state, state)
+  claim if succeeds {
+    state.runs.row(run_name) is some(run)
+      and state.clients.row((run.id, name)) is some(client)
+      and client.status is :abandoned
+      and times_out_all(old state, state, run.id, name, client.time)
+  }
 
   run = state.run(run_name).id
   var client = state.clients.get((run, name)) else fail Rejection.no_client
@@ -109,12 +140,113 @@ fn outcome_of(kind: Kind, answer: Answer) -> Outcome? {
 fn time_out_open_operations(edit state: State, run: RunId, client: Name, time: Time) {
   proved require timing.may_report_at(state, run, client, time)
   claim only_records(old state, state) and identical(state.clients, old state.clients)
+  claim succeeds and times_out_all(old state, state, run, client, time)
 
-  for (_, _, number) in state.open.all().under((run, client)).keys() {
+  keys = state.open.all().under((run, client)).keys()
+  for done, (_, _, number) in keys {
     invariant only_records(old state, state) and identical(state.clients, old state.clients)
+    invariant every i in done..keys.size {
+      state.open.row(keys[i]) == (old state).open.row(keys[i])
+    }
+
+    invariant every i in 0..done {
+      is_finished(
+        old state,
+        state,
+        run,
+        OperationId { client, number: keys[i].2 },
+        time,
+        :timed_out,
+      )
+    }
+
+    invariant every key: (RunId, Name, OperationNumber) {
+      state.open.row(key) is none or state.open.row(key) == (old state).open.row(key)
+    }
 
     finish(edit state, run, OperationId { client, number }, time, :timed_out)
   }
+}
+
+// ## What the claims above say
+
+spec fn saved_reports(state: State, session: Session) -> Int {
+  state.clients.row((session.run, session.client))?.reports else 0
+}
+
+// This reads only the rows of the client that sent the report.
+spec fn is_acceptable(state: State, session: Session, report: Report) -> Bool {
+  Session { run, client: name, .. } = session
+  client = state.clients.row((run, name)) else return false
+  if client.joins != session.join or client.status is not :reporting { return false }
+  match report {
+    :start(time, number, _, _) => time >= client.time
+      and not (client.last_started is some(last) and number <= last)
+      and state.open.count_in(:under((run, name))) < 10_000
+    :finish(time, number, answer) => time >= client.time
+      and state.open.row((run, name, number)) is some(started)
+      and (started.kind, answer) is not (:write, :saw(_)) | (:read, :wrote)
+    :tick(time) => time >= client.time
+    :end => true
+  }
+}
+
+spec fn is_recorded(before: State, after: State, session: Session, report: Report) -> Bool {
+  Session { run, client: name, .. } = session
+  client = after.clients.row((run, name)) else return false
+  match report {
+    :start(time, number, kind, block) => client.status is :reporting
+      and client.time == time
+      and client.last_started == number
+      and after.open.row((run, name, number)) == some(Started { kind, block, start: time })
+    :finish(time, number, answer) => client.status is :reporting
+      and client.time == time
+      and is_finished(before, after, run, OperationId { client: name, number }, time, answer)
+    :tick(time) => client.status is :reporting and client.time == time
+    :end => client.status is :ended and times_out_all(before, after, run, name, client.time)
+  }
+}
+
+spec fn times_out_all(before: State, after: State, run: RunId, client: Name, time: Time) -> Bool {
+  every number: OperationNumber {
+    if before.open.row((run, client, number)) is not none {
+      is_finished(before, after, run, OperationId { client, number }, time, :timed_out)
+    }
+  }
+}
+
+// The operation is no longer open. A write is kept with its outcome, and whatever shows what a
+// block held is queued to be checked.
+spec fn is_finished(
+  before: State,
+  after: State,
+  run: RunId,
+  id: OperationId,
+  end: Time,
+  answer: Answer,
+) -> Bool {
+  started = before.open.row((run, id.client, id.number)) else return false
+  (write, queued) = (after.writes.row((run, id)), after.queue.row((run, end, id)))
+  after.open.row((run, id.client, id.number)) is none and match (started.kind, answer) {
+    (:write, :wrote) => is_copy(write, id, started, end, :written) and queued == write
+    (:write, :failed) => is_copy(write, id, started, end, :write_failed)
+    (:write, :timed_out) => is_copy(write, id, started, end, :write_timed_out)
+    (:read, :saw(value)) => is_copy(queued, id, started, end, :saw(value))
+    (:read, :failed | :timed_out) => true
+    (:write, :saw(_)) | (:read, :wrote) => false
+  }
+}
+
+spec fn is_copy(
+  row: Operation?,
+  id: OperationId,
+  started: Started,
+  end: Time,
+  outcome: Outcome,
+) -> Bool {
+  row is some(it)
+    and (it.id, it.block, it.start, it.end, it.outcome)
+      == (id, started.block, started.start, end, outcome)
 }
 
 // What any number of reports may do to the state.
