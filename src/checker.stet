@@ -6,6 +6,7 @@ import ./history { Name, Operation, OperationId, Time }
 import ./landed { Landed }
 import ./state { Run, RunId, State }
 import ./timing
+import ./validity { is_valid }
 import ./violation { Violation }
 
 // A read is compared with the writes that overlap it. Where those are very many, a call of `check`
@@ -34,12 +35,15 @@ pub fn waiting_for(state: State, run: RunId) -> OperationId? {
 // Checks at most `limit` operations, since other changes have to wait meanwhile.
 pub fn check(edit state: State, name: Name, limit: Size) {
   claim only_checks(old state, state)
+  claim if is_valid(old state) { is_valid(state) }
 
   var run = state.run(name), comparisons = 0
   spec id = run.id
   reported_until = horizon(state, run.id)
   for _ in 0..limit {
     invariant only_checks(old state, state) and run.id == id
+    invariant if is_valid(old state) { is_valid(state) }
+    invariant identical(state.runs, old state.runs)
 
     next = next_in_queue(state, run.id) else break
     if not is_ready(state, run.id, next, reported_until) { break }
@@ -89,7 +93,10 @@ fn awaited_write(state: State, run: RunId, read: Operation) -> OperationId? {
 
 fn check_operation(edit state: State, edit run: Run, operation: Operation, edit comparisons: Int) {
   proved require timing.all_are_past(state, run.id, operation.end)
+  proved require awaited_write(state, run.id, operation) is none
   claim only_checks(old state, state) and run.id == old run.id
+  claim identical(state.runs, old state.runs)
+  claim if is_valid(old state) and validity.was_created(old state, run.id) { is_valid(state) }
 
   if operation.is_write() { return add_witness(edit state, run.id, operation, operation) }
 
@@ -140,6 +147,10 @@ fn find_missed_write(
   seen: Landed?,
   edit comparisons: Int,
 ) -> Violation? {
+  claim if result is some(found) {
+    found.read == read and found.reason is :vanished(_) | :stale(_, _)
+  }
+
   var candidates = state.landed.all_by(it => it.held_until).under((run, read.block))
   if seen is some(older) {
     candidates = candidates.after((run, read.block, older.landed_by()))

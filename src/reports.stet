@@ -5,6 +5,7 @@ import ./protocol { Answer, Report }
 import ./rejection { Rejection }
 import ./state { RunId, State }
 import ./timing
+import ./validity { is_valid }
 
 const max_open_per_client = 10_000
 
@@ -14,6 +15,7 @@ pub type Session { run: RunId, client: Name, join: Size }
 
 // Returns the new session, and how many of the client's reports are saved.
 pub fn join(edit state: State, run_name: Name, name: Name) -> (Session, Size) {
+  claim if is_valid(old state) { is_valid(state) }
   claim if succeeds {
     (session, saved) = result
     state.runs.row(run_name)?.id == session.run
@@ -38,6 +40,7 @@ pub data Receipt { counts: List<Size>, refusal: Rejection? }
 // The lines before a refused one are kept, so it doesn't matter how the network grouped them.
 pub fn record_lines(edit state: State, session: Session, lines: [List<u8>]) -> Receipt {
   claim only_records(old state, state)
+  claim if is_valid(old state) { is_valid(state) }
 
   // Each line that was accepted is counted once, and acknowledged with its own count.
   claim (result.refusal is none) == (result.counts.size == lines.size)
@@ -47,6 +50,7 @@ pub fn record_lines(edit state: State, session: Session, lines: [List<u8>]) -> R
   var counts = List<Size>()
   for done, line in lines {
     invariant only_records(old state, state) and counts.size == done
+    invariant if is_valid(old state) { is_valid(state) }
     invariant saved_reports(state, session) == saved_reports(old state, session) + done
     invariant every i, count in counts { count == saved_reports(old state, session) + i + 1 }
 
@@ -63,6 +67,7 @@ pub fn record_lines(edit state: State, session: Session, lines: [List<u8>]) -> R
 // Returns how many of the client's reports there now are. A refused one changes nothing.
 pub fn record(edit state: State, session: Session, report: Report) -> Size {
   claim only_records(old state, state)
+  claim if is_valid(old state) { is_valid(state) }
   claim succeeds == is_acceptable(old state, session, report)
   claim if fails { identical(state, old state) }
   claim if succeeds {
@@ -99,6 +104,7 @@ pub fn record(edit state: State, session: Session, report: Report) -> Size {
 // Stops waiting for a client that isn't coming back.
 pub fn abandon(edit state: State, run_name: Name, name: Name) {
   claim only_records(old state, state)
+  claim if is_valid(old state) { is_valid(state) }
   claim if succeeds {
     state.runs.row(run_name) is some(run)
       and state.clients.row((run.id, name)) is some(client)
@@ -140,11 +146,13 @@ fn outcome_of(kind: Kind, answer: Answer) -> Outcome? {
 fn time_out_open_operations(edit state: State, run: RunId, client: Name, time: Time) {
   proved require timing.may_report_at(state, run, client, time)
   claim only_records(old state, state) and identical(state.clients, old state.clients)
+  claim if is_valid(old state) { is_valid(state) }
   claim succeeds and times_out_all(old state, state, run, client, time)
 
   keys = state.open.all().under((run, client)).keys()
   for done, (_, _, number) in keys {
     invariant only_records(old state, state) and identical(state.clients, old state.clients)
+    invariant if is_valid(old state) { is_valid(state) }
     invariant every i in done..keys.size {
       state.open.row(keys[i]) == (old state).open.row(keys[i])
     }
@@ -253,6 +261,7 @@ spec fn is_copy(
 spec fn only_records(before: State, after: State) -> Bool {
   after.extends(before)
     and timing.records_nothing_late(before, after)
+    and validity.forgets_no_write(before, after)
     and identical(after.violations, before.violations)
     and every key: (RunId, Time, OperationId) {
       if before.queue.row(key) is not none { after.queue.row(key) is not none }

@@ -2,6 +2,8 @@
 // and without the rules in violation.stet, and shows that none could produce a violation's
 // evidence. Nothing here runs.
 import ./history { Block, Operation, OperationId, Time }
+import ./state { RunId, State }
+import ./validity { is_dropped, is_valid, may_have_begun }
 import ./violation { Violation }
 
 // A write taking effect.
@@ -101,6 +103,45 @@ pub proof fn evidence_is_proof(found: Violation, effects: [Effect]) {
   }
 
   prove position(effects, newer.write.id) > position(effects, seen.write.id)
+}
+
+// That covers `never_written` too, at any time after the violation is found, given that a tag is
+// only written by its own client, which doesn't report having got past that write without reporting
+// it.
+pub proof fn working_storage_is_never_accused(
+  state: State,
+  run: RunId,
+  number: Size,
+  effects: [Effect],
+) {
+  require is_valid(state), not is_dropped(state, run), is_orderly(effects)
+  require every effect in effects { may_have_begun(state, run, effect.tag, effect.at) }
+
+  claim if state.violations.row((run, number)) is some(found) {
+    not every operation in found.evidence() { explains(effects, operation) }
+  }
+
+  found = state.violations.row((run, number)) else return
+  if found.reason is not :never_written {
+    evidence_is_proof(found, effects)
+  } else {
+    prove not explains(effects, found.read)
+  }
+}
+
+// Reading a write that timed out is never a violation in itself. If the write was to that block and
+// had begun by the read's end, the read can only be accused because another write had replaced it.
+pub proof fn timed_out_write_may_be_read(state: State, run: RunId, number: Size, tag: OperationId) {
+  require is_valid(state), not is_dropped(state, run)
+
+  claim if state.violations.row((run, number)) is some(found)
+      and found.read.outcome == :saw(:tag(tag))
+      and state.writes.row((run, tag)) is some(write)
+      and write.outcome is :write_timed_out
+      and write.block == found.read.block
+      and write.start <= found.read.end {
+    found.reason is :stale(_, newer) and newer.write.id != tag
+  }
 }
 
 spec fn position(effects: [Effect], tag: OperationId) -> Int {

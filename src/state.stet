@@ -6,6 +6,7 @@ import ./history { Block, Name, Operation, OperationId, OperationNumber, Started
 import ./landed { Landed }
 import ./rejection { Rejection }
 import ./timing
+import ./validity { is_valid }
 import ./violation { Violation }
 
 const max_runs = 10_000
@@ -102,6 +103,8 @@ pub State is saved_state.Stored {
     if not tx.skips_proof {
       proved require timing.records_nothing_late(before, after)
       proved require timing.checks_nothing_early(before, after)
+      proved require validity.forgets_no_write(before, after)
+      proved require if is_valid(before) { is_valid(after) }
     }
   }
 }
@@ -127,6 +130,8 @@ pub spec fn State.extends(self, earlier: State) -> Bool {
 
 // The clients are named in advance, since otherwise nobody could tell when all had reported.
 pub fn State.create_run(edit self, name: Name, clients: [Name]) {
+  claim if is_valid(old self) { is_valid(self) }
+
   if not 1 <= clients.size <= max_clients_per_run or Set.of(clients).size != clients.size {
     fail Rejection.bad_roster
   }
@@ -150,6 +155,8 @@ pub fn State.run(self, name: Name) -> Run { @runs.get(name) else fail Rejection.
 
 // The name is free at once. A run may have too many rows for one change, so `sweep` removes those.
 pub fn State.drop_run(edit self, name: Name) {
+  claim if is_valid(old self) { is_valid(self) }
+
   id = @run(name).id
   @runs.remove(name)
   _ = @clients.remove_range(:under(id))
@@ -158,6 +165,8 @@ pub fn State.drop_run(edit self, name: Name) {
 
 // Removes at most `limit` rows of a dropped run.
 pub fn State.sweep(edit self, limit: Int) {
+  claim if is_valid(old self) { is_valid(self) }
+
   run = @dropped.all().limit(1).keys().pop() else return
   var left = limit
   left -= @open.remove_range(:under(run), left).size

@@ -1,0 +1,101 @@
+// What's true of the saved data at all times. A new collector starts out that way, and State.rules
+// has it proved that every change keeps it so. Nothing here runs.
+import ./history { Name, OperationId, OperationNumber, Time }
+import ./state { RunId, State }
+import ./violation { Violation }
+
+pub spec fn is_valid(state: State) -> Bool {
+  has_sound_ids(state) and is_filed_right(state) and has_grounded_violations(state)
+}
+
+pub proof fn new_state_is_valid() { claim is_valid(State {}) }
+
+// Each run has an id of its own, which no earlier run had.
+spec fn has_sound_ids(state: State) -> Bool {
+  (every name: Name {
+    if state.runs.row(name) is some(run) {
+      was_created(state, run.id) and not is_dropped(state, run.id)
+    }
+  })
+    and (every one: Name {
+      every other: Name {
+        if state.runs.row(one) is some(a) and state.runs.row(other) is some(b) and a.id == b.id {
+          one == other
+        }
+      }
+    })
+    and every run: RunId {
+      if is_dropped(state, run) { was_created(state, run) }
+    }
+}
+
+pub spec fn was_created(state: State, run: RunId) -> Bool { Int(run) <= state.runs_created }
+
+pub spec fn is_dropped(state: State, run: RunId) -> Bool { state.dropped.row(run) is not none }
+
+// Each operation is kept under its own id, and in the queue under its own end.
+spec fn is_filed_right(state: State) -> Bool {
+  (every key: (RunId, OperationId) {
+    if state.writes.row(key) is some(write) { write.id == key.1 and write.is_write() }
+  })
+    and every key: (RunId, Time, OperationId) {
+      if state.queue.row(key) is some(operation) {
+        operation.end == key.1 and operation.id == key.2
+      }
+    }
+}
+
+spec fn has_grounded_violations(state: State) -> Bool {
+  every key: (RunId, Size) {
+    if state.violations.row(key) is some(found) {
+      was_created(state, key.0) and (is_dropped(state, key.0) or is_grounded(state, key.0, found))
+    }
+  }
+}
+
+// What a violation says about an impossible value agrees with all that has been reported, and with
+// all that still could be.
+pub spec fn is_grounded(state: State, run: RunId, found: Violation) -> Bool {
+  match found.reason {
+    :never_written => if found.read.outcome is :saw(:tag(tag)) {
+      not may_have_begun(state, run, tag, found.read.end)
+    } else {
+      true
+    }
+    :wrong_block(write) | :failed_write(write) => state.writes.row((run, write.id)) == some(write)
+    :vanished(_) | :stale(_, _) => true
+  }
+}
+
+// Whether this write may have begun by the moment. Either its client has said so, or that client
+// hasn't ended and has reported nothing that rules it out.
+pub spec fn may_have_begun(state: State, run: RunId, tag: OperationId, moment: Time) -> Bool {
+  has_begun(state, run, tag, moment)
+    or (state.clients.row((run, tag.client)) is some(writer)
+      and writer.status is not :ended
+      and writer.time <= moment
+      and not (writer.last_started is some(last) and tag.number <= last))
+}
+
+// Whether this write was reported to have begun by the moment, whatever came of it.
+pub spec fn has_begun(state: State, run: RunId, tag: OperationId, moment: Time) -> Bool {
+  (state.writes.row((run, tag)) is some(write) and write.start <= moment)
+    or (state.open.row((run, tag.client, tag.number)) is some(started)
+      and started.kind is :write
+      and started.start <= moment)
+}
+
+// While its run exists, a write that has been reported is never forgotten, or moved to a later
+// start.
+pub spec fn forgets_no_write(before: State, after: State) -> Bool {
+  every key: (RunId, Name, OperationNumber) {
+    if before.open.row(key) is some(started)
+        and started.kind is :write
+        and not is_dropped(before, key.0) {
+      after.open.row(key) == some(started)
+        or (after.writes.row((key.0, OperationId { client: key.1, number: key.2 })) is some(write)
+          and write.start == started.start
+          and write.block == started.block)
+    }
+  }
+}
