@@ -4,6 +4,7 @@
 import ./client
 import ./history { Name, Operation, OperationId, Time }
 import ./landed { Landed }
+import ./search { find_missed_write }
 import ./state { Run, RunId, State }
 import ./timing
 import ./validity { is_valid }
@@ -137,39 +138,6 @@ fn judge(
   // If this read is the first to show that the write took effect, it may only just have done so.
   source = write else panic("a possible value has a write")
   find_missed_write(state, run, read, try state.landed.get((run, source.id)), edit comparisons)
-}
-
-// Looks among the tags that were on the block after the one that the read saw had landed.
-fn find_missed_write(
-  state: State,
-  run: RunId,
-  read: Operation,
-  seen: Landed?,
-  edit comparisons: Int,
-) -> Violation? {
-  claim if result is some(found) {
-    found.read == read and found.reason is :vanished(_) | :stale(_, _)
-  }
-
-  var candidates = state.landed.all_by(it => it.held_until).under((run, read.block))
-  if seen is some(older) {
-    candidates = candidates.after((run, read.block, older.landed_by()))
-  }
-
-  // A tag that was on the block at or after the read's start is newer than any that landed before
-  // that start. Witnesses never contradict each other, so none of those older tags was held after
-  // the newer one had landed. That saves a slow read from visiting every write made while it ran.
-  var last_chance = Int.max_value()
-  for row in take candidates {
-    newer = row.value()
-    if newer.held_until() > last_chance { break }
-
-    comparisons += 1
-    if violation.missed_write(read, seen, newer) is some(found) { return found }
-    if newer.held_until() >= read.start { last_chance = min(last_chance, newer.landed_by()) }
-  }
-
-  none
 }
 
 fn add_witness(edit state: State, run: RunId, write: Operation, witness: Operation) {

@@ -21,13 +21,21 @@ pub data Run {
   reads_unjudged: Size = 0,  // They saw a tag that an abandoned client may have written.
 }
 
-pub data LandedIndexes { held_until: store.Index<(RunId, Block, Time)> }
+// Stands for a run and a block in the index, since a proof can't follow a range of keys that have
+// three parts. A run's blocks all have different places. Another run very seldom shares one.
+pub type Place = Int
+
+pub fn place(run: RunId, block: Block) -> Place { block - Int(run).floor_mod(1 << 20) * (1 << 42) }
+
+pub data LandedIndexes { held_until: store.Index<(Place, Int)> }
 
 pub LandedIndexes is store.Indexes<(RunId, OperationId), Landed> {
   fn add_keys(edit self, key: (RunId, OperationId), row: Landed) {
-    @held_until.add((key.0, row.write.block, row.held_until()))
+    @held_until.add((place(key.0, row.write.block), row.held_until()))
   }
 }
+
+pub type LandedTable = store.Table<(RunId, OperationId), Landed, store.InMemory, LandedIndexes>
 
 pub data State {
   runs_created: Size = 0,
@@ -39,7 +47,7 @@ pub data State {
   // The reads and acknowledged writes that are still to be checked, in the order that they ended.
   queue: store.Table<(RunId, Time, OperationId), Operation> = store.Table(),
   // The writes that the operations checked so far show to have taken effect.
-  landed: store.Table<(RunId, OperationId), Landed, store.InMemory, LandedIndexes> = store.Table(),
+  landed: LandedTable = store.Table(),
   // A run's violations are numbered from 1.
   violations: store.Table<(RunId, Size), Violation> = store.Table(),
   // The runs that have been dropped, and still have rows to be removed.

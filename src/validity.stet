@@ -85,6 +85,22 @@ pub spec fn has_begun(state: State, run: RunId, tag: OperationId, moment: Time) 
       and started.start <= moment)
 }
 
+// No two of a run's writes each have to be on their block before the other.
+pub spec fn has_no_contradiction(state: State, run: RunId) -> Bool {
+  every one: (RunId, OperationId) {
+    every other: (RunId, OperationId) {
+      if one.0 == run
+          and other.0 == run
+          and one != other
+          and state.landed.row(one) is some(a)
+          and state.landed.row(other) is some(b)
+          and a.write.block == b.write.block {
+        a.held_until() <= b.landed_by() or b.held_until() <= a.landed_by()
+      }
+    }
+  }
+}
+
 // While its run exists, a write that has been reported is never forgotten, or moved to a later
 // start.
 pub spec fn forgets_no_write(before: State, after: State) -> Bool {

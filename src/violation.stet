@@ -66,8 +66,24 @@ pub fn impossible_value(read: Operation, write: Operation?) -> Violation? {
   none
 }
 
+// Whether the read saw `seen`, or else a blank, although `newer` had replaced that before it began.
+pub spec fn is_overtaken(read: Operation, seen: Landed?, newer: Landed) -> Bool {
+  if newer.write.block != read.block or newer.first.end >= read.start { return false }
+  older = seen else return read.outcome is :saw(:blank)
+  read.outcome == :saw(:tag(older.write.id))
+    and older.write.block == read.block
+    and older.write.id != newer.write.id
+    and (older.first.end < newer.write.start or older.first.end < newer.last.start)
+}
+
 // Judges a read against one write that took effect. `seen` is none if the read found a blank.
 pub fn missed_write(read: Operation, seen: Landed?, newer: Landed) -> Violation? {
+  claim (result is not none) == is_overtaken(read, seen, newer)
+  claim if result is some(found) {
+    found.read == read
+      and found.reason == if seen is some(older) { :stale(older, newer) } else { :vanished(newer) }
+  }
+
   reason: Reason = if seen is some(older) { :stale(older, newer) } else { :vanished(newer) }
   if convicts(reason, read) { Violation { read, reason } } else { none }
 }
