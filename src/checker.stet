@@ -77,7 +77,17 @@ fn horizon(state: State, run: RunId) -> Time? {
 }
 
 fn next_in_queue(state: State, run: RunId) -> Operation? {
-  state.queue.all().under(run).limit(1).values().pop()
+  claim if result is some(next) {
+    any first: (RunId, Time, OperationId) {
+      first.0 == run
+        and state.queue.row(first) == some(next)
+        and every key: (RunId, Time, OperationId) {
+          if key.0 == run and state.queue.row(key) is not none { first.1 <= key.1 }
+        }
+    }
+  }
+
+  (try state.queue.all().under(run).limit(1).to_list().pop()).1
 }
 
 fn is_ready(state: State, run: RunId, operation: Operation, reported_until: Time?) -> Bool {
@@ -97,7 +107,7 @@ fn check_operation(edit state: State, edit run: Run, operation: Operation, edit 
   proved require awaited_write(state, run.id, operation) is none
   claim only_checks(old state, state) and run.id == old run.id
   claim identical(state.runs, old state.runs)
-  claim if is_valid(old state) and validity.was_created(old state, run.id) { is_valid(state) }
+  claim if is_valid(old state) and is_due(old state, run.id, operation) { is_valid(state) }
 
   if operation.is_write() { return add_witness(edit state, run.id, operation, operation) }
 
@@ -112,8 +122,24 @@ fn check_operation(edit state: State, edit run: Run, operation: Operation, edit 
     // A bad read is no witness, or it would get the correct reads after it accused too.
     state.violations.insert((run.id, state.violations.count_under(run.id) + 1), found)
   } else if write is some(source) {
+    prove if is_valid(state) and is_due(state, run.id, operation) {
+      fits(state, run.id, source, operation)
+    }
+
     add_witness(edit state, run.id, source, operation)
   }
+}
+
+// Whether it's this operation's turn to be checked.
+spec fn is_due(state: State, run: RunId, operation: Operation) -> Bool {
+  not validity.is_dropped(state, run)
+    and validity.is_settled(state, run, operation.end)
+    and validity.is_on_record(state, run, operation)
+    and every key: (RunId, OperationId) {
+      if key.0 == run and state.landed.row(key) is some(row) {
+        max(row.landed_by(), row.held_until()) <= operation.end
+      }
+    }
 }
 
 fn may_have_lost_write(state: State, run: RunId, read: Operation) -> Bool {
@@ -141,7 +167,31 @@ fn judge(
 }
 
 fn add_witness(edit state: State, run: RunId, write: Operation, witness: Operation) {
+  claim only_checks(old state, state) and identical(state.runs, old state.runs)
+  claim if is_valid(old state)
+      and is_due(old state, run, witness)
+      and fits(old state, run, write, witness) {
+    is_valid(state)
+  }
+
   if not state.landed.update((run, write.id), row => row.add_witness(witness)) {
     state.landed.insert((run, write.id), Landed(write, witness))
   }
+}
+
+// Whether what the witness shows about the write agrees with all that has been checked.
+spec fn fits(state: State, run: RunId, write: Operation, witness: Operation) -> Bool {
+  state.writes.row((run, write.id)) == some(write)
+    and write.outcome is not :write_failed
+    and write.start <= witness.end
+    and if state.landed.row((run, write.id)) is some(seen) and witness.start > seen.held_until() {
+      every key: (RunId, OperationId) {
+        if key.0 == run
+            and key.1 != write.id
+            and state.landed.row(key) is some(other)
+            and other.write.block == write.block {
+          witness.start <= other.landed_by() or other.held_until() <= seen.landed_by()
+        }
+      }
+    }
 }

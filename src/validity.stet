@@ -1,11 +1,16 @@
 // What's true of the saved data at all times. A new collector starts out that way, and State.rules
 // has it proved that every change keeps it so. Nothing here runs.
-import ./history { Name, OperationId, OperationNumber, Time }
+import ./history { Name, Operation, OperationId, OperationNumber, Time }
 import ./state { RunId, State }
+import ./timing
 import ./violation { Violation }
 
 pub spec fn is_valid(state: State) -> Bool {
-  has_sound_ids(state) and is_filed_right(state) and has_grounded_violations(state)
+  has_sound_ids(state)
+    and is_filed_right(state)
+    and has_grounded_violations(state)
+    and has_grounded_landings(state)
+    and every run: RunId { is_dropped(state, run) or has_no_contradiction(state, run) }
 }
 
 pub proof fn new_state_is_valid() { claim is_valid(State {}) }
@@ -24,6 +29,9 @@ spec fn has_sound_ids(state: State) -> Bool {
         }
       }
     })
+    and (every key: (RunId, Name) {
+      if state.clients.row(key) is not none { was_created(state, key.0) }
+    })
     and every run: RunId {
       if is_dropped(state, run) { was_created(state, run) }
     }
@@ -40,9 +48,16 @@ spec fn is_filed_right(state: State) -> Bool {
   })
     and every key: (RunId, Time, OperationId) {
       if state.queue.row(key) is some(operation) {
-        operation.end == key.1 and operation.id == key.2
+        operation.end == key.1
+          and operation.id == key.2
+          and was_created(state, key.0)
+          and (is_dropped(state, key.0) or is_on_record(state, key.0, operation))
       }
     }
+}
+
+pub spec fn is_on_record(state: State, run: RunId, operation: Operation) -> Bool {
+  if operation.is_write() { state.writes.row((run, operation.id)) == some(operation) }
 }
 
 spec fn has_grounded_violations(state: State) -> Bool {
@@ -83,6 +98,29 @@ pub spec fn has_begun(state: State, run: RunId, tag: OperationId, moment: Time) 
     or (state.open.row((run, tag.client, tag.number)) is some(started)
       and started.kind is :write
       and started.start <= moment)
+}
+
+// A write counts as having taken effect only if it could have, and only by what has been checked.
+spec fn has_grounded_landings(state: State) -> Bool {
+  every key: (RunId, OperationId) {
+    if state.landed.row(key) is some(row) {
+      was_created(state, key.0)
+        and (is_dropped(state, key.0)
+          or (state.writes.row(key) == some(row.write)
+            and row.write.outcome is not :write_failed
+            and row.write.start <= row.landed_by()
+            and is_settled(state, key.0, max(row.landed_by(), row.held_until()))))
+    }
+  }
+}
+
+// Whether all that ended before the moment has been reported and checked.
+pub spec fn is_settled(state: State, run: RunId, moment: Time) -> Bool {
+  was_created(state, run)
+    and timing.all_are_past(state, run, moment)
+    and every key: (RunId, Time, OperationId) {
+      if key.0 == run and state.queue.row(key) is not none { key.1 >= moment }
+    }
 }
 
 // No two of a run's writes each have to be on their block before the other.
