@@ -2,6 +2,7 @@
 // is checked only when nothing that's still to be reported could affect it, so the verdicts and
 // their order depend on the history alone.
 import ./client
+import ./completeness { is_accepted, is_dealt_with, keeps_accepted, skips_nothing }
 import ./history { Name, Operation, OperationId, Time }
 import ./landed { Landed }
 import ./search { find_missed_write }
@@ -36,20 +37,25 @@ pub fn waiting_for(state: State, run: RunId) -> OperationId? {
 // Checks at most `limit` operations, since other changes have to wait meanwhile.
 pub fn check(edit state: State, name: Name, limit: Size) {
   claim only_checks(old state, state)
-  claim if is_valid(old state) { is_valid(state) }
+  claim if is_valid(old state) {
+    is_valid(state) and skips_nothing(old state, state) and keeps_accepted(old state, state)
+  }
 
   var run = state.run(name), comparisons = 0
   spec id = run.id
   reported_until = horizon(state, run.id)
   for _ in 0..limit {
     invariant only_checks(old state, state) and run.id == id
-    invariant if is_valid(old state) { is_valid(state) }
+    invariant if is_valid(old state) {
+      is_valid(state) and skips_nothing(old state, state) and keeps_accepted(old state, state)
+    }
+
     invariant identical(state.runs, old state.runs)
 
     next = next_in_queue(state, run.id) else break
     if not is_ready(state, run.id, next, reported_until) { break }
-    state.queue.remove((run.id, next.end, next.id))
     check_operation(edit state, edit run, next, edit comparisons)
+    state.queue.remove((run.id, next.end, next.id))
     if comparisons >= max_comparisons { break }
   }
 
@@ -106,8 +112,10 @@ fn check_operation(edit state: State, edit run: Run, operation: Operation, edit 
   proved require timing.all_are_past(state, run.id, operation.end)
   proved require awaited_write(state, run.id, operation) is none
   claim only_checks(old state, state) and run.id == old run.id
-  claim identical(state.runs, old state.runs)
-  claim if is_valid(old state) and is_due(old state, run.id, operation) { is_valid(state) }
+  claim identical(state.runs, old state.runs) and identical(state.queue, old state.queue)
+  claim if is_valid(old state) and is_due(old state, run.id, operation) {
+    is_valid(state) and is_dealt_with(state, run.id, operation) and keeps_accepted(old state, state)
+  }
 
   if operation.is_write() { return add_witness(edit state, run.id, operation, operation) }
 
@@ -134,12 +142,7 @@ fn check_operation(edit state: State, edit run: Run, operation: Operation, edit 
 spec fn is_due(state: State, run: RunId, operation: Operation) -> Bool {
   not validity.is_dropped(state, run)
     and validity.is_settled(state, run, operation.end)
-    and validity.is_on_record(state, run, operation)
-    and every key: (RunId, OperationId) {
-      if key.0 == run and state.landed.row(key) is some(row) {
-        max(row.landed_by(), row.held_until()) <= operation.end
-      }
-    }
+    and state.queue.row((run, operation.end, operation.id)) == some(operation)
 }
 
 fn may_have_lost_write(state: State, run: RunId, read: Operation) -> Bool {
@@ -167,11 +170,13 @@ fn judge(
 }
 
 fn add_witness(edit state: State, run: RunId, write: Operation, witness: Operation) {
-  claim only_checks(old state, state) and identical(state.runs, old state.runs)
+  claim only_checks(old state, state)
+    and identical(state.runs, old state.runs)
+    and identical(state.queue, old state.queue)
   claim if is_valid(old state)
       and is_due(old state, run, witness)
       and fits(old state, run, write, witness) {
-    is_valid(state)
+    is_valid(state) and is_accepted(state, run, witness) and keeps_accepted(old state, state)
   }
 
   if not state.landed.update((run, write.id), row => row.add_witness(witness)) {

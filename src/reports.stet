@@ -263,7 +263,8 @@ spec fn only_records(before: State, after: State) -> Bool {
     and timing.records_nothing_late(before, after)
     and validity.forgets_no_write(before, after)
     and identical(after.violations, before.violations)
+    and identical(after.landed, before.landed)
     and every key: (RunId, Time, OperationId) {
-      if before.queue.row(key) is not none { after.queue.row(key) is not none }
+      if before.queue.row(key) is some(operation) { after.queue.row(key) == some(operation) }
     }
 }

@@ -2,6 +2,7 @@
 import server/saved_state
 import server/store
 import ./client { Client }
+import ./completeness
 import ./history { Block, Name, Operation, OperationId, OperationNumber, Started, Time }
 import ./landed { Landed }
 import ./rejection { Rejection }
@@ -113,6 +114,8 @@ pub State is saved_state.Stored {
       proved require timing.checks_nothing_early(before, after)
       proved require validity.forgets_no_write(before, after)
       proved require if is_valid(before) { is_valid(after) }
+      proved require if is_valid(before) { completeness.skips_nothing(before, after) }
+      proved require if is_valid(before) { completeness.keeps_accepted(before, after) }
     }
   }
 }

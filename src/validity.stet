@@ -56,7 +56,7 @@ spec fn is_filed_right(state: State) -> Bool {
     }
 }
 
-pub spec fn is_on_record(state: State, run: RunId, operation: Operation) -> Bool {
+spec fn is_on_record(state: State, run: RunId, operation: Operation) -> Bool {
   if operation.is_write() { state.writes.row((run, operation.id)) == some(operation) }
 }
 
