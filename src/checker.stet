@@ -26,6 +26,11 @@ pub fn runs_with_work(state: State) -> List<Name> {
 
 // Whether every client has ended, and all that they reported has been checked.
 pub fn is_done(state: State, run: RunId) -> Bool {
+  claim result
+    == (is_queue_empty(state, run) and every key: (RunId, Name) {
+      if key.0 == run and state.clients.row(key) is some(client) { client.status is not :reporting }
+    })
+
   next_in_queue(state, run) is none and horizon(state, run) is none
 }
 
@@ -41,10 +46,26 @@ pub fn check(edit state: State, name: Name, limit: Size) {
     is_valid(state) and skips_nothing(old state, state) and keeps_accepted(old state, state)
   }
 
+  // It waits for nothing but the clients, and the outcome of a write that was read.
+  claim if succeeds
+      and limit > 0
+      and (old state).runs.row(name) is some(run)
+      and next_in_queue(old state, run.id) is some(next)
+      and is_checkable(old state, run.id, next) {
+    state.queue.row((run.id, next.end, next.id)) is none
+  }
+
   var run = state.run(name), comparisons = 0
   spec id = run.id
   reported_until = horizon(state, run.id)
-  for _ in 0..limit {
+  for done in 0..limit {
+    invariant if done == 0 {
+      identical(state, old state)
+    } else {
+      next_in_queue(old state, id) is some(first)
+        and state.queue.row((id, first.end, first.id)) is none
+    }
+
     invariant only_checks(old state, state) and run.id == id
     invariant if is_valid(old state) {
       is_valid(state) and skips_nothing(old state, state) and keeps_accepted(old state, state)
@@ -60,6 +81,12 @@ pub fn check(edit state: State, name: Name, limit: Size) {
   }
 
   state.runs.put(name, run)
+}
+
+spec fn is_checkable(state: State, run: RunId, operation: Operation) -> Bool {
+  timing.all_are_past(state, run, operation.end)
+    and not (operation.outcome is :saw(:tag(tag))
+      and state.open.row((run, tag.client, tag.number)) is not none)
 }
 
 // What any number of checks may do to the state.
@@ -82,7 +109,14 @@ fn horizon(state: State, run: RunId) -> Time? {
   client.horizon(state.clients.all().under(run).values())
 }
 
+spec fn is_queue_empty(state: State, run: RunId) -> Bool {
+  every key: (RunId, Time, OperationId) {
+    if key.0 == run { state.queue.row(key) is none }
+  }
+}
+
 fn next_in_queue(state: State, run: RunId) -> Operation? {
+  claim (result is none) == is_queue_empty(state, run)
   claim if result is some(next) {
     any first: (RunId, Time, OperationId) {
       first.0 == run
