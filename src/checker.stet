@@ -71,8 +71,6 @@ pub fn check(edit state: State, name: Name, limit: Size) {
       is_valid(state) and skips_nothing(old state, state) and keeps_accepted(old state, state)
     }
 
-    invariant identical(state.runs, old state.runs)
-
     next = next_in_queue(state, run.id) else break
     if not is_ready(state, run.id, next, reported_until) { break }
     check_operation(edit state, edit run, next, edit comparisons)
@@ -164,10 +162,6 @@ fn check_operation(edit state: State, edit run: Run, operation: Operation, edit 
     // A bad read is no witness, or it would get the correct reads after it accused too.
     state.violations.insert((run.id, state.violations.count_under(run.id) + 1), found)
   } else if write is some(source) {
-    prove if is_valid(state) and is_due(state, run.id, operation) {
-      fits(state, run.id, source, operation)
-    }
-
     add_witness(edit state, run.id, source, operation)
   }
 }

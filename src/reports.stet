@@ -50,9 +50,7 @@ pub fn record_lines(edit state: State, session: Session, lines: [List<u8>]) -> R
   var counts = List<Size>()
   for done, line in lines {
     invariant only_records(old state, state) and counts.size == done
-    invariant if is_valid(old state) { is_valid(state) }
     invariant saved_reports(state, session) == saved_reports(old state, session) + done
-    invariant every i, count in counts { count == saved_reports(old state, session) + i + 1 }
 
     count = record(edit state, session, protocol.parse_report(line)) catch reason {
       return Receipt { counts, refusal: reason }

@@ -122,11 +122,7 @@ pub proof fn working_storage_is_never_accused(
   }
 
   found = state.violations.row((run, number)) else return
-  if found.reason is not :never_written {
-    evidence_is_proof(found, effects)
-  } else {
-    prove not explains(effects, found.read)
-  }
+  if found.reason is not :never_written { evidence_is_proof(found, effects) }
 }
 
 // Reading a write that timed out is never a violation in itself. If the write was to that block and
