@@ -5,7 +5,7 @@ import ./history { Operation, OperationId, Time }
 import ./state { RunId, State }
 import ./validity { is_dropped, is_settled, is_valid }
 
-// While its run exists, that's the only way for an operation to leave the queue.
+// While its run exists, an operation stays in the queue until it has been dealt with.
 pub spec fn skips_nothing(before: State, after: State) -> Bool {
   every key: (RunId, Time, OperationId) {
     if before.queue.row(key) is some(operation)

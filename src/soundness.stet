@@ -105,9 +105,8 @@ pub proof fn evidence_is_proof(found: Violation, effects: [Effect]) {
   prove position(effects, newer.write.id) > position(effects, seen.write.id)
 }
 
-// That covers `never_written` too, at any time after the violation is found, given that a tag is
-// only written by its own client, which doesn't report having got past that write without reporting
-// it.
+// Given the saved data too, `never_written` is covered, at any time after the violation is found.
+// This assumes that a tag is only written by its own client, whose reports skip no write.
 pub proof fn working_storage_is_never_accused(
   state: State,
   run: RunId,
