@@ -124,6 +124,15 @@ test "reports that arrive together are each answered, up to the first bad one" {
   })
 }
 
+test "a client that pads its writes' numbers is refused, and its storage isn't accused" {
+  with_server(() => {
+    reports = "WRITE 1 0017 7\nWROTE 2 0017\nREAD 3 0018 7\nSAW 4 0018 ann:0017\nTICK 5"
+    reason = refusal("ann", "CREATE t ann\nJOIN t ann\n{reports}")
+    expect summary("engineer") == "RUNNING checked=0 violations=0"
+    expect reason == "padded_number"
+  })
+}
+
 test "a line that a pulled cable cut short isn't a report" {
   with_server(() => {
     expect send("ann", "CREATE t ann\nJOIN t ann") == "OK\nOK 0"
