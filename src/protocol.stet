@@ -54,7 +54,11 @@ pub fn parse_report(line: [u8]) -> Report {
 }
 
 fn parse_start(time: Str, number: Str, kind: Kind, block: Str) -> Report {
-  :start(parse_number(time), parse_number(number), kind, parse_number(block))
+  value = parse_number(number)
+
+  // The client spells its tag as it spells this number, and a tag has one spelling.
+  if kind is :write and "{value}" != number { fail Rejection.padded_number }
+  :start(parse_number(time), value, kind, parse_number(block))
 }
 
 fn parse_finish(time: Str, number: Str, answer: Answer) -> Report {

@@ -36,7 +36,7 @@ expect parse_value("x".repeat(256)) is :garbage(_)
 expect parse_value("x".repeat(257)) fails :syntax
 
 test "any line is parsed or refused" (line: List<u8>) {
-  _ = parse_report(line) catch e { expect e == :syntax }
+  _ = parse_report(line) catch e { expect e is :syntax | :padded_number }
   _ = parse_command(line) catch e { expect e == :syntax }
 }
 

@@ -11,6 +11,7 @@ pub table Rejection | message: Str {
   abandoned         | "this client has been abandoned"
   backwards         | "the time is before that of this client's last report"
   old_number        | "an operation's number has to be above this client's earlier ones"
+  padded_number     | "a write's number is part of its tag, and can't have leading zeros"
   not_open          | "no such operation is waiting for its outcome"
   wrong_kind        | "a write can't end with SAW, nor a read with WROTE"
   too_many_open     | "this client has 10000 operations waiting for their outcomes"
