@@ -115,6 +115,18 @@ test "a client that joins again resumes, and what lingers on its old connection 
   })
 }
 
+test "a JOIN that a pulled cable held up doesn't get the reports behind it counted twice" {
+  with_server(() => {
+    expect send("old", "CREATE t ann") == "OK"
+    first_reports = "JOIN t ann\nTICK 10\nWRITE 10 1 7"
+    expect send("new", first_reports) == "OK 0\nOK 1\nOK 2"
+    reason = refusal("old", first_reports)
+    expect send("engineer", "STATUS t").lines()[2] == "ann reporting time=10 reports=2 open=1"
+    expect reason == "replaced"
+    expect send("new", "WROTE 11 1") == "OK 3"
+  })
+}
+
 test "reports that arrive together are each answered, up to the first bad one" {
   with_server(() => {
     _ = send("ann", "CREATE t ann\nJOIN t ann")
