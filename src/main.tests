@@ -127,6 +127,28 @@ test "a JOIN that a pulled cable held up doesn't get the reports behind it count
   })
 }
 
+test "in whatever order JOINs arrive, only a client's newest connection reports for it" {
+  arrivals = each([0, 1, 2], [0, 2, 1], [1, 0, 2], [1, 2, 0], [2, 0, 1], [2, 1, 0])
+  with_server(() => {
+    expect send("engineer", "CREATE t ann") == "OK"
+    for age in 0..3 { expect send("ann {age}", "RUNS") == "OK 1\nt" }
+    for turn, age in arrivals {
+      if arrivals[..turn].all(earlier => earlier < age) {
+        expect send("ann {age}", "JOIN t ann") == "OK 0"
+      } else {
+        expect refusal("ann {age}", "JOIN t ann") == "replaced"
+      }
+    }
+
+    expect send("ann 2", "TICK 1") == "OK 1"
+
+    // The first connection after a restart is newer than any before it.
+    power_loss()
+    start([])
+    expect send("ann 3", "JOIN t ann\nTICK 2") == "OK 1\nOK 2"
+  })
+}
+
 test "reports that arrive together are each answered, up to the first bad one" {
   with_server(() => {
     _ = send("ann", "CREATE t ann\nJOIN t ann")
