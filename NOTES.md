@@ -39,7 +39,8 @@
 - A read that failed or timed out is ignored, and isn't counted as checked.
 - An operation has one outcome. An acknowledgment that comes after `TIMEOUT` is refused.
 - An abandoned client's open operations have timed out, and its later reports are refused.
-- When a client joins again, reports on its older connections are refused.
+- Once a client has joined, a `JOIN` or a report for it is refused on any connection that the
+  collector accepted earlier.
 - A refused report changes nothing, and those before it are kept. After `ERR down`, some reports
   that got no reply may have been saved, and joining again says how many.
 - There can be 10,000 runs, 1,000 clients in a run and 10,000 open operations for each client. A

@@ -8,13 +8,14 @@ pub type Status = reporting | ended | abandoned
 
 pub type Client {
   pub readonly status: Status = :reporting,
-  pub readonly time: Time = 0,     // of its latest report
-  pub readonly reports: Size = 0,  // how many have been accepted
-  pub readonly joins: Size = 0,    // Only the connection that joined last may report.
+  pub readonly time: Time = 0,        // of its latest report
+  pub readonly reports: Size = 0,     // how many have been accepted
+  pub readonly connection: Size = 0,  // the newest that has joined, which alone may report
   pub readonly last_started: OperationNumber? = none,
 }
 
-pub Client is store.Row, Equal
+pub Client is store.Row { connection as "joins" }
+pub Client is Equal
 
 pub fn Client.new() -> Client { Client {} }
 
@@ -23,7 +24,11 @@ pub spec fn Client.is_past(self, moment: Time) -> Bool {
   @status is not :reporting or @time > moment
 }
 
-pub fn Client.join(edit self) { @joins += 1 }
+// A pulled cable can hold up a JOIN until the client has given up on it and joined again.
+pub fn Client.join(edit self, connection: Size) {
+  if connection <= @connection { fail Rejection.replaced }
+  @connection = connection
+}
 
 // Counts a report of something that happened at `time`.
 pub fn Client.report_at(edit self, time: Time) {
@@ -92,10 +97,15 @@ pub fn Client.follows(self, earlier: Client) -> Bool {
     if result and earlier.has_reached(number) { @has_reached(number) }
   }
 
-  claim if result { @reports >= earlier.reports and @joins >= earlier.joins }
+  claim if result {
+    @reports >= earlier.reports and @connection >= earlier.connection
+  }
 
-  if @joins < earlier.joins { return false }
-  if earlier.status is not :reporting { return self == Client { ..earlier, joins: @joins } }
+  if @connection < earlier.connection { return false }
+  if earlier.status is not :reporting {
+    return self == Client { ..earlier, connection: @connection }
+  }
+
   if earlier.last_started is some(number) and not @has_reached(number) { return false }
   @time >= earlier.time and @reports >= earlier.reports
 }

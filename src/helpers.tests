@@ -1,5 +1,6 @@
 // Drives a State directly, with no server around it.
 import ./checker
+import ./connections { Counter }
 import ./history { Name }
 import ./protocol
 import ./reports
@@ -14,7 +15,8 @@ pub fn new_run(clients: [Name]) -> State {
 
 // Records a client's reports, which are separated by commas.
 pub fn report(edit state: State, client: Name, lines: Str) {
-  (session, _) = reports.join(edit state, "t", client)
+  var counter = Counter(state)
+  (session, _) = reports.join(edit state, "t", client, counter.next_number())
   for line in lines.split(',') {
     _ = reports.record(edit state, session, protocol.parse_report(line))
   }

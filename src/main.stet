@@ -8,6 +8,7 @@ import system
 import tasks
 import server/listener
 import server/saved_state
+import ./connections { Connections, Counter }
 import ./state { database }
 import ./talk
 import ./worker
@@ -37,6 +38,8 @@ fn main() {
   options = cli.read<Options>("lost-write-detector")
   data: Path = options.data?.path() else "data"
   with saved_state.Store = database.open_in(data, saved_state.Options {}) {
-    database.upkeep().run(() => serve(options.listen))
+    with Connections = Counter(database.state()) {
+      database.upkeep().run(() => serve(options.listen))
+    }
   }
 }

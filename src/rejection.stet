@@ -6,7 +6,7 @@ pub table Rejection | message: Str {
   too_many          | "there are 10000 runs already"
   no_run            | "there's no such run"
   no_client         | "the run has no such client"
-  replaced          | "this client has joined again on another connection"
+  replaced          | "this client has joined on a newer connection"
   ended             | "this client's reports have ended"
   abandoned         | "this client has been abandoned"
   backwards         | "the time is before that of this client's last report"

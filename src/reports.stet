@@ -11,27 +11,28 @@ const max_open_per_client = 10_000
 
 // One connection's right to report for a client. After a cable is pulled, old reports may still
 // arrive on the old connection while they're being sent again on a new one.
-pub type Session { run: RunId, client: Name, join: Size }
+pub type Session { run: RunId, client: Name, connection: Size }
 
 // Returns the new session, and how many of the client's reports are saved.
-pub fn join(edit state: State, run_name: Name, name: Name) -> (Session, Size) {
+pub fn join(edit state: State, run_name: Name, name: Name, connection: Size) -> (Session, Size) {
   claim if is_valid(old state) { is_valid(state) }
   claim if succeeds {
     (session, saved) = result
     state.runs.row(run_name)?.id == session.run
       and session.client == name
+      and session.connection == connection
       and saved == saved_reports(old state, session)
       and saved == saved_reports(state, session)
-      and state.clients.row((session.run, name))?.joins == session.join
+      and state.clients.row((session.run, name))?.connection == session.connection
       and (old state).clients.row((session.run, name)) is some(was)
-      and session.join > was.joins
+      and session.connection > was.connection
   }
 
   run = state.run(run_name).id
   var client = state.clients.get((run, name)) else fail Rejection.no_client
-  client.join()
+  client.join(connection)
   state.clients.put((run, name), client)
-  (Session { run, client: name, join: client.joins }, client.reports)
+  (Session { run, client: name, connection }, client.reports)
 }
 
 // The client's count of reports after each line that was accepted, and why the next one wasn't.
@@ -76,7 +77,7 @@ pub fn record(edit state: State, session: Session, report: Report) -> Size {
 
   Session { run, client: name, .. } = session
   var client = state.clients.get((run, name)) else fail Rejection.no_run
-  if client.joins != session.join { fail Rejection.replaced }
+  if client.connection != session.connection { fail Rejection.replaced }
   match report {
     :start(time, number, kind, block) => {
       client.report_at(time)
@@ -184,7 +185,7 @@ spec fn saved_reports(state: State, session: Session) -> Int {
 spec fn is_acceptable(state: State, session: Session, report: Report) -> Bool {
   Session { run, client: name, .. } = session
   client = state.clients.row((run, name)) else return false
-  if client.joins != session.join or client.status is not :reporting { return false }
+  if client.connection != session.connection or client.status is not :reporting { return false }
   match report {
     :start(time, number, _, _) => time >= client.time
       and not (client.last_started is some(last) and number <= last)

@@ -3,6 +3,7 @@ import error
 import net
 import server/listener
 import server/rules
+import ./connections { Connections }
 import ./history { Name }
 import ./protocol { Command }
 import ./rejection { Rejection }
@@ -35,15 +36,16 @@ pub fn handle_connection(edit connection: listener.Connection) {
 }
 
 fn run_commands(edit connection: listener.Connection) {
+  number = Connections.next_number()
   loop {
     connection.mark_idle()  // A shutdown doesn't wait for a connection that is between requests.
     command = protocol.parse_command(connection.read_line(max_line_size))
-    run_command(edit connection, command)
+    run_command(edit connection, number, command)
     if command is :watch(_, _) { return }  // Closing lets a tool such as nc exit with the run.
   }
 }
 
-fn run_command(edit connection: listener.Connection, command: Command) {
+fn run_command(edit connection: listener.Connection, number: Size, command: Command) {
   match command {
     :create(run, clients) => {
       database.change(rules.no_caller(), (state, _) => state.create_run(run, clients))
@@ -68,15 +70,15 @@ fn run_command(edit connection: listener.Connection, command: Command) {
 
       connection.send("OK\n")
     }
-    :join(run, client) => collect_reports(edit connection, run, client)
+    :join(run, client) => collect_reports(edit connection, number, run, client)
   }
 }
 
 // Each reply is the number of this client's reports that are saved, so a client that joins again
 // knows which to send next.
-fn collect_reports(edit connection: listener.Connection, run: Name, client: Name) {
+fn collect_reports(edit connection: listener.Connection, number: Size, run: Name, client: Name) {
   (session, saved) =
-    database.change(rules.no_caller(), (state, _) => reports.join(edit state, run, client))
+    database.change(rules.no_caller(), (state, _) => reports.join(edit state, run, client, number))
   connection.send("OK {saved}\n")
   loop {
     connection.mark_idle()
