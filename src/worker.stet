@@ -3,11 +3,14 @@
 import tasks
 import server/rules
 import ./checker
-import ./state { database }
+import ./history { Name }
+import ./state { database, State }
 
-const operations_per_change = 4_000
+const operations_per_change = 2_000  // Until it's saved, that many violations can take 5 MB.
 const rows_per_sweep = 10_000
 const retry_delay = 1s
+
+type Job = check(run: Name) | sweep
 
 pub fn run() {
   while not tasks.is_canceled() {
@@ -19,24 +22,36 @@ pub fn run() {
   }
 }
 
-// The runs take turns, so that a large one doesn't hold up the rest.
+// The jobs take turns, so that a large one doesn't hold up the rest. Nor does one that can't be
+// saved, since it may need the memory that a sweep will free. This fails only if they all do.
 fn work_or_wait() {
-  news = database.watch(
-    state => state.dropped.size() > 0 or not checker.runs_with_work(state).is_empty()
-  )
+  news = database.watch(state => not ready_jobs(state).is_empty())
   if not news.key.wait_until(forever, () => news.is_due()) { return }
 
-  for name in checker.runs_with_work(database.state()) {
-    database.change(rules.no_caller(), (state, tx) => {
-      tx.allow_when_full()  // Reports that were acknowledged still get their verdicts.
-      if state.runs.has(name) { checker.check(edit state, name, operations_per_change) }
-    })
+  jobs = ready_jobs(database.state())
+  var failures = 0
+  for job in jobs {
+    take_turn(job) catch e {
+      failures += 1
+      if failures == jobs.size { fail e }
+    }
   }
+}
 
-  if database.state().dropped.size() > 0 {
-    database.change(rules.no_caller(), (state, tx) => {
-      tx.allow_when_full()
-      state.sweep(rows_per_sweep)
-    })
-  }
+fn ready_jobs(state: State) -> List<Job> {
+  var jobs = checker.runs_with_work(state).map(name => Job.check(name))
+  if state.dropped.size() > 0 { jobs.push(:sweep) }
+  jobs
+}
+
+fn take_turn(job: Job) {
+  database.change(rules.no_caller(), (state, tx) => {
+    tx.allow_when_full()  // Both jobs have to go on when reports are being refused.
+    match job {
+      :check(name) => if state.runs.has(name) {
+        checker.check(edit state, name, operations_per_change)
+      }
+      :sweep => state.sweep(rows_per_sweep)
+    }
+  })
 }

@@ -1,6 +1,5 @@
 import system { FakeDisk }
 import server/saved_state
-import ./history { Name }
 import ./protocol { Report }
 import ./reports
 
