@@ -90,6 +90,15 @@ def dropping_a_run_makes_room_for_one_that_is_stuck():
     do("CREATE next ann")
 
 
-for case in [dropping_a_run_makes_room_for_one_that_is_stuck]:
-    with small_collector():
-        case()
+def a_run_that_filled_the_collector_gets_its_verdicts():
+    do("CREATE t ann bob")
+    reads = (report("t", "ann", stale_reads("ann")) - 4) // 2
+    do("ABANDON t ann")
+    do("ABANDON t bob")
+    await_summary("t", f"DONE checked={reads} violations={reads}")
+
+
+with small_collector():
+    dropping_a_run_makes_room_for_one_that_is_stuck()
+with small_collector():
+    a_run_that_filled_the_collector_gets_its_verdicts()
