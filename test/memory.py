@@ -58,10 +58,11 @@ def report(run, client, lines):
     return taken
 
 
-def await_summary(run, expected):
+def await_reply(command, expected):
+    """Repeats the command until its reply has this line."""
     deadline = time.monotonic() + PATIENCE
-    while (summary := ask(f"STATUS {run}")[1]) != expected:
-        assert time.monotonic() < deadline, f"{run} is stuck at {summary}, and not {expected}"
+    while expected not in (reply := ask(command)):
+        assert time.monotonic() < deadline, f"{command} is stuck at {reply}, and not {expected}"
         time.sleep(0.1)
 
 
@@ -86,19 +87,33 @@ def dropping_a_run_makes_room_for_one_that_is_stuck():
     do(f"ABANDON stuck {ann}")
     do("ABANDON stuck bob")
     do("DROP hog")
-    await_summary("stuck", "DONE checked=20000 violations=20000")
-    do("CREATE next ann")
+    await_reply("STATUS stuck", "DONE checked=20000 violations=20000")
+    await_reply("CREATE next ann", "OK")  # The dropped run is removed in the background.
 
 
-def a_run_that_filled_the_collector_gets_its_verdicts():
-    do("CREATE t ann bob")
-    reads = (report("t", "ann", stale_reads("ann")) - 4) // 2
-    do("ABANDON t ann")
+def a_run_that_filled_the_collector_gets_its_verdicts(ann, history):
+    do(f"CREATE t {ann} bob")
+    taken = report("t", ann, history(ann))
+    assert taken > 100_000, f"the collector was full after only {taken} reports"
+    do(f"ABANDON t {ann}")
     do("ABANDON t bob")
-    await_summary("t", f"DONE checked={reads} violations={reads}")
+    reads = sum(line.startswith("SAW") for line in itertools.islice(history(ann), taken))
+    await_reply("STATUS t", f"DONE checked={reads} violations={reads}")
+
+
+def the_silent_client_can_still_catch_up():
+    do("CREATE t ann bob")
+    report("t", "ann", writes("ann"))
+    blank_reads = [line for i in range(5000) for line in [f"READ 0 {i} 0", f"SAW 0 {i} -"]]
+    assert report("t", "bob", blank_reads + ["END"]) == 10_001
+    do("ABANDON t ann")
+    await_reply("STATUS t", "DONE checked=5000 violations=0")
 
 
 with small_collector():
     dropping_a_run_makes_room_for_one_that_is_stuck()
+for name, history in itertools.product(["ann", "a" * 24], [writes, stale_reads]):
+    with small_collector():
+        a_run_that_filled_the_collector_gets_its_verdicts(name, history)
 with small_collector():
-    a_run_that_filled_the_collector_gets_its_verdicts()
+    the_silent_client_can_still_catch_up()
