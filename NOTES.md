@@ -45,4 +45,7 @@
   that got no reply may have been saved, and joining again says how many.
 - There can be 10,000 runs, 1,000 clients in a run and 10,000 open operations for each client. A
   line can have 64 KiB. A connection that's silent for five minutes is closed, unless it's watching.
-- When memory is nearly full, reports get `ERR down`. Checking, watching, `ABANDON` and `DROP` go on.
+- Reports get `ERR down` when the memory that's left is needed to check those already taken. A
+  client that its run is waiting for is refused last. Checking, watching, `ABANDON` and `DROP` go on.
+  If checking runs out of memory even so, that run pauses until another is dropped, or the collector
+  is restarted with more.

@@ -148,3 +148,14 @@ test "another run's writes neither convict a read nor hide the write that does" 
   report(edit state, "ann", "READ 5 3 0, READ 9 4 0, SAW 9 4 ann:2, SAW 10 3 -, END")
   expect verdicts(edit state) == ["vanished: ann:2 ann:3"]
 }
+
+test "a run is held up by the clients that are furthest behind, and by an awaited write's" {
+  var state = new_run(["ann", "bob", "cy", "di"])
+  report(edit state, "ann", "WRITE 1 1 0, TICK 9")
+  report(edit state, "bob", "READ 2 1 0, SAW 3 1 ann:1, TICK 8")
+  report(edit state, "cy", "TICK 5")
+  report(edit state, "di", "TICK 5")
+  run = state.run("t").id
+  names: List<Name> = ["ann", "bob", "cy", "di"]
+  expect names.filter(name => is_held_up_by(state, run, name)) == ["ann", "cy", "di"]
+}

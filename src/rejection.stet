@@ -15,4 +15,5 @@ pub table Rejection | message: Str {
   not_open          | "no such operation is waiting for its outcome"
   wrong_kind        | "a write can't end with SAW, nor a read with WROTE"
   too_many_open     | "this client has 10000 operations waiting for their outcomes"
+  down              | "the collector's memory is nearly full"
 }

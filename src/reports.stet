@@ -11,7 +11,7 @@ const max_open_per_client = 10_000
 
 // One connection's right to report for a client. After a cable is pulled, old reports may still
 // arrive on the old connection while they're being sent again on a new one.
-pub type Session { run: RunId, client: Name, connection: Size }
+pub type Session { pub readonly run: RunId, pub readonly client: Name, connection: Size }
 
 // Returns the new session, and how many of the client's reports are saved.
 pub fn join(edit state: State, run_name: Name, name: Name, connection: Size) -> (Session, Size) {

@@ -9,6 +9,7 @@ import ./protocol { Command }
 import ./rejection { Rejection }
 import ./replies
 import ./reports
+import ./room
 import ./state { database }
 import ./watch
 
@@ -83,6 +84,7 @@ fn collect_reports(edit connection: listener.Connection, number: Size, run: Name
   loop {
     connection.mark_idle()
     lines = read_batch(edit connection)
+    if not room.has_room_for_reports(database.state(), session) { fail Rejection.down }
     receipt = database.change(
       rules.no_caller(),
       (state, _) => reports.record_lines(edit state, session, lines),
