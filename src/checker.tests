@@ -107,6 +107,21 @@ test "a read of what an abandoned client may have written isn't judged, but the 
   expect (state.run("t").reads_checked, state.run("t").reads_unjudged) == (4, 1)
 }
 
+test "a write that an abandoned client never reported can't hide a bad read" {
+  var state = new_run(["ann", "bob"])
+  report(edit state, "ann", "WRITE 1 1 0, WROTE 2 1")
+  reports.abandon(edit state, "t", "ann")
+
+  (then, verdict) = each(
+    ("WRITE 7 2 0, WROTE 8 2, READ 9 3 0, SAW 10 3 ann:2", "stale: ann:2 bob:1 bob:2 bob:3"),
+    ("READ 9 3 0, SAW 10 3 ann:1", "stale: ann:1 ann:2 bob:1 bob:3"),
+    ("READ 9 3 1, SAW 10 3 ann:2", "two blocks: ann:2 bob:1 bob:3"),
+    ("READ 7 2 1, SAW 8 2 ann:3, READ 9 3 1, SAW 10 3 -", "vanished: ann:3 bob:2 bob:3"),
+  )
+  report(edit state, "bob", "READ 5 1 0, SAW 6 1 ann:2, {then}, END")
+  expect verdicts(edit state) == [verdict]
+}
+
 // Returns how many reads one call of `check` gets through, once the writes have been checked.
 fn reads_checked_at_once(writes: [Text]) -> Size {
   var state = new_run(["ann", "bob"])
