@@ -60,7 +60,7 @@ fn time_of(sent: Report) -> Time? {
 
 // Whether the read saw a tag whose write a lost client could still have reported, as starting by
 // the read's end, with its times and its numbers in order.
-fn is_unjudgeable(read: Operation, streams: [Stream]) -> Bool {
+fn saw_unreported(read: Operation, streams: [Stream]) -> Bool {
   :saw(:tag(tag)) = read.outcome else return false
   writer = streams.first_where(it => it.client == tag.client) else return false
   writer.reports.all(sent => match sent {
@@ -68,6 +68,20 @@ fn is_unjudgeable(read: Operation, streams: [Stream]) -> Bool {
     :finish(time, _, _) | :tick(time) => time <= read.end
     :end => false
   })
+}
+
+// The writes that lost clients must have made, if these reads are right. Each can have begun as
+// early as its client's last report, and nobody knows when it ended.
+fn unreported_writes(operations: [Operation], streams: [Stream]) -> List<Operation> {
+  var writes = List<Operation>()
+  for read in operations.filter(it => saw_unreported(it, streams)) {
+    :saw(:tag(id)) = read.outcome else panic("it saw a tag")
+    if writes.any(it => it.id == id) { continue }
+    start = streams.first_where(it => it.client == id.client)?.last_time() else panic("it was lost")
+    writes.push(Operation { id, block: read.block, start, end: start, outcome: :write_timed_out })
+  }
+
+  writes
 }
 
 fn is_explainable(operations: [Operation]) -> Bool {
@@ -93,8 +107,13 @@ fn can_order(remaining: [Operation], blocks: List<Value>) -> Bool {
 
 // A read is bad if no order explains it along with the writes and the good reads that ended
 // earlier.
-fn bad_reads(operations: [Operation]) -> List<Operation> {
-  reads_that_misfit(operations, (good, read) => is_explainable(good + [read]))
+fn bad_reads(operations: [Operation]) -> List<Operation> { bad_reads_with_losses(operations, []) }
+
+fn bad_reads_with_losses(operations: [Operation], streams: [Stream]) -> List<Operation> {
+  reads_that_misfit(operations, (good, read) => {
+    known = good + [read]
+    is_explainable((known + unreported_writes(known, streams)).filter(it => it.block == read.block))
+  })
 }
 
 fn reads_that_misfit(
@@ -104,11 +123,7 @@ fn reads_that_misfit(
   var good = operations.filter(it => it.outcome is not :saw(_)), bad = List<Operation>()
   for read in operations.sorted_by(it => (it.end, it.id)) {
     if read.outcome is not :saw(_) { continue }
-    if fits(good.filter(it => it.block == read.block), read) {
-      good.push(read)
-    } else {
-      bad.push(read)
-    }
+    if fits(good, read) { good.push(read) } else { bad.push(read) }
   }
 
   bad
@@ -116,7 +131,8 @@ fn reads_that_misfit(
 
 // A long history has too many orders to try. There a read fits unless its value had to be on the
 // block both before and after some other. A test compares this with the search.
-fn fits_without_cycle(good: [Operation], read: Operation) -> Bool {
+fn fits_without_cycle(all_good: [Operation], read: Operation) -> Bool {
+  good = all_good.filter(it => it.block == read.block)
   :saw(value) = read.outcome else panic("only a read is tried")
   has_source = good.any(it => {
     value == :tag(it.id) and it.outcome is :written | :write_timed_out and it.start <= read.end
@@ -320,16 +336,19 @@ test "on a long history with slow operations, exactly the bad reads are flagged"
     == reads_that_misfit(reported(streams), fits_without_cycle)
 }
 
-test "with clients lost, each read is judged as usual or else counted as unjudged" (seed: u64) {
+test "with clients lost, a read is flagged if nothing they could have done explains it" (
+  seed: u64,
+) {
   var rng = random.new(seed)
   for _ in 0..10 {
     streams = random_lossy_run(edit rng)
     operations = reported(streams)
-    judged = operations.filter(it => not is_unjudgeable(it, streams))
+    bad = bad_reads_with_losses(operations, streams)
     verdicts = collect(streams, edit rng)
-    expect verdicts.violations.map(it => it.read) == bad_reads(judged)
-    expect verdicts.checked == judged.count(it => it.outcome is :saw(_))
-    expect verdicts.unjudged == operations.size - judged.size
+    expect verdicts.violations.map(it => it.read) == bad
+    expect verdicts.unjudged
+      == operations.count(it => saw_unreported(it, streams) and not bad.has(it))
+    expect verdicts.checked + verdicts.unjudged == operations.count(it => it.outcome is :saw(_))
   }
 }
 
