@@ -16,8 +16,8 @@
 1. Storage that works is never accused. Reading a write that timed out is never a violation in
    itself, however late it shows up.
 2. No bad read gets through. If no order of the operations explains what was read, there's a
-   violation. The only reads left out saw a tag that an abandoned client may have written without
-   reporting it. Each of those is counted as `unjudged`, and is no evidence against another read.
+   violation. An abandoned client is allowed any write that it could have gone on to report, and
+   reads of that write are checked like reads of one that timed out.
 3. The few operations that come with a violation prove it by themselves.
 4. No read is judged until every client has reported past the moment that it ended.
 5. No verdict depends on which client's reports arrived first, and none is ever changed. Nor does

@@ -157,19 +157,19 @@ fn check_operation(edit state: State, edit run: Run, operation: Operation, edit 
 
   if operation.is_write() { return add_witness(edit state, run.id, operation, operation) }
 
-  if may_have_lost_write(state, run.id, operation) {
-    run.reads_unjudged += 1
-    return
-  }
-
-  run.reads_checked += 1
-  write = if operation.outcome is :saw(:tag(tag)) { state.writes.get((run.id, tag)) } else { none }
+  write = source_of(state, run.id, operation)
   if judge(state, run.id, operation, write, edit comparisons) is some(found) {
     // A bad read is no witness, or it would get the correct reads after it accused too.
     state.violations.insert((run.id, state.violations.count_under(run.id) + 1), found)
   } else if write is some(source) {
     add_witness(edit state, run.id, source, operation)
+    if source.outcome is :write_unreported {
+      run.reads_unjudged += 1
+      return
+    }
   }
+
+  run.reads_checked += 1
 }
 
 // Whether it's this operation's turn to be checked.
@@ -179,10 +179,16 @@ spec fn is_due(state: State, run: RunId, operation: Operation) -> Bool {
     and state.queue.row((run, operation.end, operation.id)) == some(operation)
 }
 
-fn may_have_lost_write(state: State, run: RunId, read: Operation) -> Bool {
-  :saw(:tag(tag)) = read.outcome else return false
-  state.clients.get((run, tag.client)) is some(writer)
-    and writer.may_have_started(tag.number, read.end)
+// The write whose tag the read saw. An abandoned client may have made one without reporting it, at
+// any time from its last report. Its block is taken to be the one that it was first seen in.
+fn source_of(state: State, run: RunId, read: Operation) -> Operation? {
+  :saw(:tag(tag)) = read.outcome else return none
+  if state.writes.get((run, tag)) is some(write) { return write }
+
+  writer = try state.clients.get((run, tag.client))
+  if not writer.may_have_started(tag.number, read.end) { return none }
+  block = state.landed.get((run, tag))?.write.block else read.block
+  Operation { id: tag, block, start: writer.time, end: writer.time, outcome: :write_unreported }
 }
 
 fn judge(
@@ -196,11 +202,14 @@ fn judge(
     return find_missed_write(state, run, read, none, edit comparisons)
   }
 
-  if violation.impossible_value(read, write) is some(found) { return found }
+  is_unreported = write?.outcome is some(:write_unreported)
+  if not is_unreported and violation.impossible_value(read, write) is some(found) { return found }
 
   // If this read is the first to show that the write took effect, it may only just have done so.
   source = write else panic("a possible value has a write")
-  find_missed_write(state, run, read, try state.landed.get((run, source.id)), edit comparisons)
+  seen = try state.landed.get((run, source.id))
+  if is_unreported and violation.second_block(read, seen) is some(found) { return found }
+  find_missed_write(state, run, read, seen, edit comparisons)
 }
 
 fn add_witness(edit state: State, run: RunId, write: Operation, witness: Operation) {
@@ -220,7 +229,7 @@ fn add_witness(edit state: State, run: RunId, write: Operation, witness: Operati
 
 // Whether what the witness shows about the write agrees with all that has been checked.
 spec fn fits(state: State, run: RunId, write: Operation, witness: Operation) -> Bool {
-  state.writes.row((run, write.id)) == some(write)
+  validity.is_accounted_for(state, run, write)
     and write.outcome is not :write_failed
     and write.start <= witness.end
     and if state.landed.row((run, write.id)) is some(seen) and witness.start > seen.held_until() {

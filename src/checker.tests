@@ -9,6 +9,7 @@ fn verdicts(edit state: State) -> List<Text> {
     reason = match found.reason {
       :never_written => "never written"
       :wrong_block(_) => "wrong block"
+      :two_blocks(_) => "two blocks"
       :failed_write(_) => "failed write"
       :vanished(_) => "vanished"
       :stale(_, _) => "stale"
@@ -91,7 +92,7 @@ test "an open write that nobody has read holds nothing up" {
   expect verdicts(edit state) == ["never written: ann:2"]
 }
 
-test "a read of what an abandoned client may have written isn't judged, but the rest are" {
+test "a read of what an abandoned client may have written is unjudged if it fits" {
   var state = new_run(["ann", "bob"])
   report(edit state, "ann", "WRITE 1 1 0, WROTE 2 1, WRITE 3 5 0, TICK 10")
   report(edit state, "bob", "READ 8 1 0, SAW 9 1 ann:6")    // Ann would have reported that write.
@@ -103,7 +104,7 @@ test "a read of what an abandoned client may have written isn't judged, but the 
 
   reports.abandon(edit state, "t", "ann")
   expect verdicts(edit state)
-    == ["never written: bob:1", "never written: bob:3", "stale: ann:1 ann:5 bob:4 bob:5"]
+    == ["never written: bob:1", "never written: bob:3", "stale: ann:1 bob:2 ann:6 bob:5"]
   expect (state.run("t").reads_checked, state.run("t").reads_unjudged) == (4, 1)
 }
 

@@ -1,5 +1,5 @@
 // Proves that a read of a value that had definitely been replaced doesn't get through. Each
-// operation that's checked is accepted, accused or excused, and the lemmas show what can't be
+// operation that's checked is accepted or accused, and the lemmas show what can't be
 // accepted. This doesn't use the rules in violation.stet. Nothing here runs.
 import ./history { Operation, OperationId, Time }
 import ./state { RunId, State }
@@ -17,9 +17,7 @@ pub spec fn skips_nothing(before: State, after: State) -> Bool {
 }
 
 pub spec fn is_dealt_with(state: State, run: RunId, operation: Operation) -> Bool {
-  is_accepted(state, run, operation)
-    or is_accused(state, run, operation)
-    or is_excused(state, run, operation)
+  is_accepted(state, run, operation) or is_accused(state, run, operation)
 }
 
 // What was accepted stays so, and counts against every later read.
@@ -58,7 +56,7 @@ spec fn is_accused(state: State, run: RunId, read: Operation) -> Bool {
 }
 
 // Whether it saw a tag that an abandoned client may have written without reporting it.
-spec fn is_excused(state: State, run: RunId, read: Operation) -> Bool {
+pub spec fn saw_unreported(state: State, run: RunId, read: Operation) -> Bool {
   read.outcome is :saw(:tag(tag))
     and state.clients.row((run, tag.client)) is some(writer)
     and writer.status is :abandoned
@@ -107,10 +105,24 @@ pub proof fn impossible_value_is_not_accepted(state: State, run: RunId, read: Op
   require is_valid(state), not is_dropped(state, run), is_accepted(state, run, read)
 
   claim read.outcome is not :saw(:garbage(_))
-  claim if read.outcome is :saw(:tag(tag)) {
+  claim if read.outcome is :saw(:tag(tag)) and not saw_unreported(state, run, read) {
     state.writes.row((run, tag)) is some(write)
       and write.block == read.block
       and write.start <= read.end
       and write.outcome is :written | :write_timed_out
+  }
+}
+
+// This holds even if the tag's write was never reported.
+pub proof fn tag_is_accepted_in_one_block(
+  state: State,
+  run: RunId,
+  one: Operation,
+  other: Operation,
+) {
+  require is_accepted(state, run, one), is_accepted(state, run, other)
+
+  claim if one.shows() is some(:tag(_)) and one.shows() == other.shows() {
+    one.block == other.block
   }
 }

@@ -42,7 +42,9 @@ pub type Outcome =
   | written          // The write took effect between its start and its end.
   | write_failed     // The write never takes effect.
   | write_timed_out  // The write may take effect at any time from its start, even after its end.
-  | saw(Value)       // The block held this at some time between the read's start and its end.
+  // Its client was lost first. If it began at all, that was at its start or later.
+  | write_unreported
+  | saw(Value)  // The block held this at some time between the read's start and its end.
 
 pub data Operation { id: OperationId, block: Block, start: Time, end: Time, outcome: Outcome }
   where start <= end
@@ -54,6 +56,6 @@ pub fn Operation.shows(self) -> Value? {
   match @outcome {
     :written => :tag(@id)
     :saw(value) => value
-    :write_failed | :write_timed_out => none
+    :write_failed | :write_timed_out | :write_unreported => none
   }
 }

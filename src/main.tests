@@ -286,6 +286,22 @@ test "a run waits for a silent client until it's abandoned, and then hears no mo
   })
 }
 
+test "a violation's evidence says which write was never reported" {
+  with_server(() => {
+    _ = send("ann", "CREATE t ann bob\nJOIN t ann\nTICK 40")
+    _ = send("bob", "JOIN t bob\n{bob_reads}\nREAD 70 2 8\nSAW 80 2 ann:1\nEND")
+    expect send("engineer", "ABANDON t ann\nWATCH t") == """
+      OK
+      OK
+      VIOLATION 1 impossible operations=3 bob:2 saw ann:1 in block 8, which bob:1 saw in block 7
+        ann:1 WRITE block=7 start=40 end=40 UNREPORTED
+        bob:1 READ block=7 start=50 end=60 SAW ann:1
+        bob:2 READ block=8 start=70 end=80 SAW ann:1
+      DONE checked=1 violations=1 unjudged=1
+      """
+  })
+}
+
 test "a dropped run's clients and watchers can't mistake a new run of that name for it" {
   with_server(() => {
     _ = send("ann", "CREATE t ann\nJOIN t ann\nREAD 1 1 0\nSAW 2 1 junk\nTICK 3")

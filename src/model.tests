@@ -78,7 +78,7 @@ fn unreported_writes(operations: [Operation], streams: [Stream]) -> List<Operati
     :saw(:tag(id)) = read.outcome else panic("it saw a tag")
     if writes.any(it => it.id == id) { continue }
     start = streams.first_where(it => it.client == id.client)?.last_time() else panic("it was lost")
-    writes.push(Operation { id, block: read.block, start, end: start, outcome: :write_timed_out })
+    writes.push(Operation { id, block: read.block, start, end: start, outcome: :write_unreported })
   }
 
   writes
@@ -91,7 +91,7 @@ fn is_explainable(operations: [Operation]) -> Bool {
 // A write that timed out can always come last, which is as good as never.
 fn can_order(remaining: [Operation], blocks: List<Value>) -> Bool {
   for index, next in remaining {
-    if remaining.any(it => it.outcome is not :write_timed_out and it.end < next.start) { continue }
+    if remaining.any(it => it.outcome is :written | :saw(_) and it.end < next.start) { continue }
     var after = copy blocks
     if next.outcome is :saw(value) {
       if blocks[next.block] != value { continue }
@@ -232,6 +232,7 @@ fn random_streams(history: [Operation], edit rng: Rng) -> List<Stream> {
         :written => :wrote
         :write_failed => :failed
         :write_timed_out => :timed_out
+        :write_unreported => panic("a history has only real outcomes")
         :saw(_) if rng.chance(0.1) => if rng.chance(0.5) { :failed } else { :timed_out }
         :saw(value) => :saw(value)
       }
@@ -249,12 +250,13 @@ fn random_streams(history: [Operation], edit rng: Rng) -> List<Stream> {
 fn random_run(edit rng: Rng) -> List<Stream> { random_streams(random_history(edit rng), edit rng) }
 
 // Loses at least one client, at any point from before its first report to just before its END.
+// Half of them are lost early, so that their writes are read but never reported.
 fn random_lossy_run(edit rng: Rng) -> List<Stream> {
   var streams = random_run(edit rng)
   unlucky = rng.below(streams.size)
   for index, edit stream in streams {
     if index == unlucky or rng.chance(0.3) {
-      stream.reports.truncate(rng.below(stream.reports.size))
+      stream.reports.truncate(rng.below(if rng.chance(0.5) { 2 } else { stream.reports.size }))
     }
   }
 
@@ -359,7 +361,7 @@ test "the evidence was really reported, and only the accused read makes it impos
     operations = reported(streams)
     for found in collect(streams, edit rng).violations {
       evidence = found.evidence()
-      expect evidence.all(it => operations.has(it))
+      expect evidence.all(it => operations.has(it) or unreported_writes(evidence, streams).has(it))
       expect Set.of(evidence.map(it => it.id)).size == evidence.size
       expect not is_explainable(evidence)
       expect is_explainable(evidence.filter(it => it != found.read))
@@ -434,6 +436,10 @@ test "the runs with lost clients reach unjudged reads, and violations beside the
   runs = List.filled_by(400, _ => collect(random_lossy_run(edit rng), edit rng))
   expect runs.count(it => it.unjudged > 0) >= 40
   expect runs.count(it => it.unjudged > 0 and not it.violations.is_empty()) >= 10
+
+  found = runs.flat_map(it => it.violations)
+  expect found.count(it => it.evidence().any(write => write.outcome is :write_unreported)) >= 10
+  expect found.any(it => it.reason is :two_blocks(_))
 }
 
 test "the long histories have slow reads that are stale" {

@@ -42,6 +42,8 @@ fn headline(found: Violation, operations: Size) -> Text {
   (kind, why) = match found.reason {
     :never_written => ("impossible", "which nobody had begun to write")
     :wrong_block(write) => ("impossible", "which was written to block {write.block}")
+    :two_blocks(seen) =>
+      ("impossible", "which {seen.first.id.text()} saw in block {seen.first.block}")
     :failed_write(_) => ("impossible", "whose write failed")
     :vanished(lost) => ("vanished", "after {lost.write.id.text()} had taken effect")
     :stale(_, newer) => ("stale", "after {newer.write.id.text()} had replaced it")
@@ -52,13 +54,14 @@ fn headline(found: Violation, operations: Size) -> Text {
   "{kind} operations={operations} {found.read.id.text()} saw {seen} in block {found.read.block}, {why}"
 }
 
-// The outcome is in the words that the client reported it in.
+// The outcome is in the words that the client reported it in, if it did.
 fn describe_operation(operation: Operation) -> Text {
   Operation { id, block, start, end, outcome } = operation
   (kind, answer) = match outcome {
     :written => ("WRITE", "WROTE")
     :write_failed => ("WRITE", "FAILED")
     :write_timed_out => ("WRITE", "TIMEOUT")
+    :write_unreported => ("WRITE", "UNREPORTED")
     :saw(value) => ("READ", "SAW {value.text()}")
   }
 

@@ -29,6 +29,9 @@ pub spec fn explains(effects: [Effect], operation: Operation) -> Bool {
     :write_timed_out => every effect in effects {
       if effect.tag == id { effect.block == block and start <= effect.at }
     }
+    :write_unreported => every effect in effects {
+      if effect.tag == id { start <= effect.at }
+    }
     :saw(:blank) => every effect in effects {
       if effect.block == block { effect.at >= start }
     }

@@ -19,7 +19,7 @@ pub type RunId = distinct Int
 pub data Run {
   id: RunId,
   reads_checked: Size = 0,
-  reads_unjudged: Size = 0,  // They saw a tag that an abandoned client may have written.
+  reads_unjudged: Size = 0,  // They fit, if an abandoned client made a write that it didn't report.
 }
 
 // Stands for a run and a block in the index, since a proof can't follow a range of keys that have

@@ -44,7 +44,9 @@ pub spec fn is_dropped(state: State, run: RunId) -> Bool { state.dropped.row(run
 // Each operation is kept under its own id, and in the queue under its own end.
 spec fn is_filed_right(state: State) -> Bool {
   (every key: (RunId, OperationId) {
-    if state.writes.row(key) is some(write) { write.id == key.1 and write.is_write() }
+    if state.writes.row(key) is some(write) {
+      write.id == key.1 and write.outcome is :written | :write_failed | :write_timed_out
+    }
   })
     and every key: (RunId, Time, OperationId) {
       if state.queue.row(key) is some(operation) {
@@ -78,6 +80,8 @@ pub spec fn is_grounded(state: State, run: RunId, found: Violation) -> Bool {
       true
     }
     :wrong_block(write) | :failed_write(write) => state.writes.row((run, write.id)) == some(write)
+    :two_blocks(seen) =>
+      seen.write.outcome is :write_unreported and is_accounted_for(state, run, seen.write)
     :vanished(_) | :stale(_, _) => true
   }
 }
@@ -106,12 +110,24 @@ spec fn has_grounded_landings(state: State) -> Bool {
     if state.landed.row(key) is some(row) {
       was_created(state, key.0)
         and (is_dropped(state, key.0)
-          or (state.writes.row(key) == some(row.write)
+          or (row.write.id == key.1
+            and is_accounted_for(state, key.0, row.write)
             and row.write.outcome is not :write_failed
             and row.write.start <= row.landed_by()
             and is_settled(state, key.0, max(row.landed_by(), row.held_until()))))
     }
   }
+}
+
+// Whether the write was reported, or is one that an abandoned client could have gone on to make.
+pub spec fn is_accounted_for(state: State, run: RunId, write: Operation) -> Bool {
+  if state.writes.row((run, write.id)) is some(reported) { return reported == write }
+  write.outcome is :write_unreported
+    and state.clients.row((run, write.id.client)) is some(writer)
+    and writer.status is :abandoned
+    and not (writer.last_started is some(last) and write.id.number <= last)
+    and write.start == writer.time
+    and write.end == writer.time
 }
 
 // Whether all that ended before the moment has been reported and checked.

@@ -5,10 +5,11 @@ import ./history { Operation }
 import ./landed { Landed }
 
 pub type Reason =
-  | never_written                       // No write of the value had begun when the read ended.
-  | wrong_block(write: Operation)       // The value was written to another block.
-  | failed_write(write: Operation)      // The value's write was reported to have failed.
-  | vanished(lost: Landed)              // The block was blank after a write had taken effect.
+  | never_written  // No write of the value had begun when the read ended.
+  | wrong_block(write: Operation)  // The value was written to another block.
+  | two_blocks(seen: Landed)  // Its write wasn't reported, but it was seen in another block.
+  | failed_write(write: Operation)  // The value's write was reported to have failed.
+  | vanished(lost: Landed)  // The block was blank after a write had taken effect.
   | stale(seen: Landed, newer: Landed)  // The value had been replaced.
 
 pub type Violation { pub readonly read: Operation, pub readonly reason: Reason }
@@ -20,7 +21,10 @@ fn convicts(reason: Reason, read: Operation) -> Bool {
   :saw(value) = read.outcome else return false
   match reason {
     :never_written => value is not :blank
-    :wrong_block(write) => is_source(write, read) and write.block != read.block
+    :wrong_block(write) => is_source(write, read)
+      and write.block != read.block
+      and write.outcome is not :write_unreported
+    :two_blocks(seen) => is_source(seen.write, read) and seen.write.block != read.block
     :failed_write(write) => is_source(write, read) and write.outcome is :write_failed
     :vanished(lost) => value is :blank and landed_before(lost, read)
     :stale(seen, newer) =>
@@ -42,10 +46,12 @@ fn replaces(newer: Landed, seen: Landed) -> Bool {
   newer.write.id != seen.write.id and newer.held_until() > seen.landed_by()
 }
 
-// Judges a read that didn't find its block blank. `write` is the one whose tag it saw, if any.
+// Judges a read that didn't find its block blank. `write` is the reported one whose tag it saw.
 pub fn impossible_value(read: Operation, write: Operation?) -> Violation? {
   require read.outcome is :saw(value) and value is not :blank
-  require if write is some(source) { is_source(source, read) }
+  require if write is some(source) {
+    is_source(source, read) and source.outcome is not :write_unreported
+  }
 
   // A write that timed out may be read, just as an acknowledged one may.
   claim (result is none)
@@ -64,6 +70,13 @@ pub fn impossible_value(read: Operation, write: Operation?) -> Violation? {
   if source.block != read.block { return Violation { read, reason: :wrong_block(source) } }
   if source.outcome is :write_failed { return Violation { read, reason: :failed_write(source) } }
   none
+}
+
+// Judges a read of a tag whose write wasn't reported, so that only other reads give its block.
+pub fn second_block(read: Operation, seen: Landed) -> Violation? {
+  require is_source(seen.write, read)
+
+  if seen.write.block == read.block { none } else { Violation { read, reason: :two_blocks(seen) } }
 }
 
 // Whether the read saw `seen`, or else a blank, although `newer` had replaced that before it began.
@@ -96,7 +109,7 @@ pub fn Violation.evidence(self) -> List<Operation> {
   match @reason {
     :never_written => {}
     :wrong_block(write) | :failed_write(write) => operations.push(write)
-    :vanished(lost) => add_landing(edit operations, lost)
+    :two_blocks(landing) | :vanished(landing) => add_landing(edit operations, landing)
     :stale(seen, newer) => {
       add_landing(edit operations, seen)
       add_landing(edit operations, newer)
