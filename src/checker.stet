@@ -182,6 +182,12 @@ spec fn is_due(state: State, run: RunId, operation: Operation) -> Bool {
 // The write whose tag the read saw. An abandoned client may have made one without reporting it, at
 // any time from its last report. Its block is taken to be the one that it was first seen in.
 fn source_of(state: State, run: RunId, read: Operation) -> Operation? {
+  claim if is_valid(state)
+      and is_due(state, run, read)
+      and awaited_write(state, run, read) is none {
+    is_source_of(state, run, read, result)
+  }
+
   :saw(:tag(tag)) = read.outcome else return none
   if state.writes.get((run, tag)) is some(write) { return write }
 
@@ -191,6 +197,21 @@ fn source_of(state: State, run: RunId, read: Operation) -> Operation? {
   Operation { id: tag, block, start: writer.time, end: writer.time, outcome: :write_unreported }
 }
 
+spec fn is_source_of(state: State, run: RunId, read: Operation, write: Operation?) -> Bool {
+  :saw(:tag(tag)) = read.outcome else return write is none
+  source = write else return not validity.may_have_begun(state, run, tag, read.end)
+  source.id == tag
+    and source.is_write()
+    and validity.is_accounted_for(state, run, source)
+    and (if source.start > read.end { not validity.may_have_begun(state, run, tag, read.end) })
+    and (if source.outcome is :write_unreported { source.start <= read.end })
+    and if state.landed.row((run, tag)) is some(seen) {
+      seen.write == source
+    } else {
+      source.outcome is not :write_unreported or source.block == read.block
+    }
+}
+
 fn judge(
   state: State,
   run: RunId,
@@ -198,6 +219,10 @@ fn judge(
   write: Operation?,
   edit comparisons: Int,
 ) -> Violation? {
+  claim if is_source_of(state, run, read, write) and result is some(found) {
+    found.read == read and validity.is_grounded(state, run, found)
+  }
+
   if read.outcome is :saw(:blank) {
     return find_missed_write(state, run, read, none, edit comparisons)
   }
@@ -232,6 +257,7 @@ spec fn fits(state: State, run: RunId, write: Operation, witness: Operation) -> 
   validity.is_accounted_for(state, run, write)
     and write.outcome is not :write_failed
     and write.start <= witness.end
+    and (if state.landed.row((run, write.id)) is some(seen) { seen.write == write })
     and if state.landed.row((run, write.id)) is some(seen) and witness.start > seen.held_until() {
       every key: (RunId, OperationId) {
         if key.0 == run

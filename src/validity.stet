@@ -8,6 +8,7 @@ import ./violation { Violation }
 pub spec fn is_valid(state: State) -> Bool {
   has_sound_ids(state)
     and is_filed_right(state)
+    and has_only_started_operations(state)
     and has_grounded_violations(state)
     and has_grounded_landings(state)
     and every run: RunId { is_dropped(state, run) or has_no_contradiction(state, run) }
@@ -56,6 +57,21 @@ spec fn is_filed_right(state: State) -> Bool {
           and (is_dropped(state, key.0) or is_on_record(state, key.0, operation))
       }
     }
+}
+
+// No operation on record has a number that its client could still use.
+spec fn has_only_started_operations(state: State) -> Bool {
+  (every key: (RunId, Name, OperationNumber) {
+    if state.open.row(key) is not none { was_started(state, key.0, key.1, key.2) }
+  })
+    and every key: (RunId, OperationId) {
+      if state.writes.row(key) is not none { was_started(state, key.0, key.1.client, key.1.number) }
+    }
+}
+
+spec fn was_started(state: State, run: RunId, name: Name, number: OperationNumber) -> Bool {
+  was_created(state, run)
+    and if state.clients.row((run, name)) is some(client) { client.has_reached(number) }
 }
 
 spec fn is_on_record(state: State, run: RunId, operation: Operation) -> Bool {
