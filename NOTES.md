@@ -10,6 +10,14 @@
   block after a write has taken effect is a vanished write.
 - **What if a client never comes back?** The run waits for it until an engineer abandons it. A
   timeout would make verdicts depend on the network.
+- **Should one hung write hold up a whole run?** A read of an open write waits for its outcome, and
+  so do all later reads, on every block. Checking each block by itself would give those verdicts
+  sooner, but their numbers would then depend on arrival.
+- **Should a run's name be reusable?** A client that reconnects after `DROP` and `CREATE` joins the
+  new run, and is told `OK 0`. If it resends its old reports, they're taken. A run id in `JOIN`
+  would prevent that. For now, stop a run's clients before using its name again.
+- **Should a long backlog go to disk?** It's held in memory, so while one client is cut off, the
+  others eventually get `ERR down`, and have to keep their reports until it's back or abandoned.
 - **Who may connect?** The spec has no users, so anyone who can reach the port may do anything.
 
 ## Rules that must always hold
@@ -44,7 +52,8 @@
 - A refused report changes nothing, and those before it are kept. After `ERR down`, some reports
   that got no reply may have been saved, and joining again says how many.
 - There can be 10,000 runs, 1,000 clients in a run and 10,000 open operations for each client. A
-  line can have 64 KiB. A connection that's silent for five minutes is closed, unless it's watching.
+  line can have 64 KiB. A connection that's silent for five minutes is closed, unless it's watching,
+  and so is one that takes over 30 seconds to finish a line.
 - Reports get `ERR down` when the memory that's left is needed to check those already taken. A
   client that its run is waiting for is refused last. Checking, watching, `ABANDON` and `DROP` go on.
   If checking runs out of memory even so, that run pauses until another is dropped, or the collector
