@@ -361,7 +361,8 @@ test "the evidence was really reported, and only the accused read makes it impos
     operations = reported(streams)
     for found in collect(streams, edit rng).violations {
       evidence = found.evidence()
-      expect evidence.all(it => operations.has(it) or unreported_writes(evidence, streams).has(it))
+      unreported = unreported_writes(evidence.sorted_by(it => (it.end, it.id)), streams)
+      expect evidence.all(it => operations.has(it) or unreported.has(it))
       expect Set.of(evidence.map(it => it.id)).size == evidence.size
       expect not is_explainable(evidence)
       expect is_explainable(evidence.filter(it => it != found.read))
