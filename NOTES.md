@@ -1,24 +1,7 @@
 # Notes
 
 ## Open questions
-- **Who chooses a tag?** If any client could use any tag, two could use the same one, and refusing
-  the second to arrive would make verdicts depend on arrival. So a tag is the client's name and its
-  number for the operation, as in `ann:17`, which no other client can use.
-- **What's on a block before a run?** It's taken to be blank. A tag left by an earlier run would be
-  mistaken for this run's, so blank the blocks first.
-- **Where does "stale" end and "vanished" begin?** Reading an older tag is stale. Reading a blank
-  block after a write has taken effect is a vanished write.
-- **What if a client never comes back?** The run waits for it until an engineer abandons it. A
-  timeout would make verdicts depend on the network.
-- **Should one hung write hold up a whole run?** A read of an open write waits for its outcome, and
-  so do all later reads, on every block. Checking each block by itself would give those verdicts
-  sooner, but their numbers would then depend on arrival.
-- **Should a run's name be reusable?** A client that reconnects after `DROP` and `CREATE` joins the
-  new run, and is told `OK 0`. If it resends its old reports, they're taken. A run id in `JOIN`
-  would prevent that. For now, stop a run's clients before using its name again.
-- **Should a long backlog go to disk?** It's held in memory, so while one client is cut off, the
-  others eventually get `ERR down`, and have to keep their reports until it's back or abandoned.
-- **Who may connect?** The spec has no users, so anyone who can reach the port may do anything.
+None. The owner has settled the earlier ones, and each is now a rule below or in README.md.
 
 ## Rules that must always hold
 1. Storage that works is never accused. Reading a write that timed out is never a violation in
@@ -32,8 +15,16 @@
    one depend on how long after its last accepted report a client was abandoned.
 6. A report that was acknowledged is never lost or counted twice, whatever happens to the
    connection or the collector.
+7. A block counts as having survived a pull only if a good read that began after the pull saw an
+   old write there. Every block with an old write is counted exactly once.
+8. Pulls change no verdict, and a finished run's answers don't depend on when its pulls or reports
+   arrived.
+9. A pull that was acknowledged survives a crash.
 
 ## Other rules
+- A tag that an earlier run left on a block is mistaken for this run's, so blank the blocks first.
+- A run waits for a silent client until an engineer abandons it. There's no timeout, which would
+  make verdicts depend on the network.
 - One operation is before another only if it ended strictly before the other started. A client is
   past a moment only once it has reported a later time, or has ended or been abandoned.
 - Reads are judged in the order that they ended, and ties go by client name and then by number. If
@@ -41,7 +32,7 @@
 - An accused read is never evidence against another. Each bad read is a violation of its own, even
   if one lost write caused many.
 - A read of a write that is still open waits for that write's outcome, and so do the run's later
-  reads.
+  reads, on every block.
 - A read that saw a tag before its write began lists only itself as evidence, since that write may
   not have been reported yet.
 - A read that failed or timed out is ignored, and isn't counted as checked.
@@ -49,6 +40,11 @@
 - An abandoned client's open operations have timed out, and its later reports are refused.
 - Once a client has joined, a `JOIN` or a report for it is refused on any connection that the
   collector accepted earlier.
+- A client that reconnects after `DROP` and `CREATE` joins the new run, and is told `OK 0`. If it
+  resends its old reports, they're taken.
+- A backlog is held in memory. While one client is cut off, the others eventually get `ERR down`,
+  and have to keep their reports until it's back or abandoned.
+- Anyone who can reach the port may do anything.
 - A refused report changes nothing, and those before it are kept. After `ERR down`, some reports
   that got no reply may have been saved, and joining again says how many.
 - There can be 10,000 runs, 1,000 clients in a run and 10,000 open operations for each client. A
@@ -58,3 +54,9 @@
   client that its run is waiting for is refused last. Checking, watching, `ABANDON` and `DROP` go on.
   If checking runs out of memory even so, that run pauses until another is dropped, or the collector
   is restarted with more.
+- A violation is on the block that its accused read was of, even if the value belongs in another.
+- A write that was never reported is old for a pull, or not, by the `unjudged` reads that saw it.
+- A pull can be moved even when its run has 1,000. A 1,001st at another pull's time gets
+  `ERR same_time`. When the collector is full, `PULL` gets `ERR down`, as `CREATE` does.
+- Each reply to `LOSSES`, `PULLS` or `UNREAD` describes the run at one moment. A pull's counts can
+  still change once it's no longer pending, as later operations are checked or pulls are recorded.
