@@ -1,6 +1,6 @@
 // What a storage test's history is made of.
 
-// The name of a run or a client.
+// The name of a run, a client or a pull.
 pub type Name = Text where is_name(it)
 
 fn is_name(text: Str) -> Bool {

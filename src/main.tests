@@ -335,6 +335,32 @@ test "whatever fails, acknowledged reports are kept, and resuming gives the same
   })
 }
 
+test "a run can have 1000 pulls, which can still be moved" {
+  with_server(() => {
+    expect send("a", "CREATE t ann") == "OK"
+    for i in 0..1_000 { expect send("a", "PULL t p{i} {i}") == "OK" }
+    expect send("b", "PULL t extra 1000") == "ERR too_many the run has 1000 pulls already"
+    expect refusal("c", "PULL t extra 999") == "same_time"
+    expect send("a", "PULL t p0 9223372036854775807") == "OK"
+  })
+}
+
+test "a pull needs a run, a name and a time" {
+  with_server(() => {
+    expect refusal("a", "PULL t p 1") == "no_run"
+    line = each("PULL t p", "PULL t p -1", "PULL t p:1 1", "PULL t p 9223372036854775808")
+    expect refusal("b", "CREATE t ann\n{line}") == "syntax"
+  })
+}
+
+test "when two engineers record pulls with the same time at once, one succeeds" {
+  with_server(() => {
+    expect send("engineer", "CREATE t ann") == "OK"
+    replies = simulate(only: [], () => tasks.map_index(2, i => send("e{i}", "PULL t p{i} 5")))
+    expect replies.sorted() == ["ERR same_time another of the run's pulls has that time", "OK"]
+  })
+}
+
 test "a shutdown doesn't wait for an idle connection or a watcher" {
   with_server(() => {
     expect send("engineer", "RUNS") == "OK 0"

@@ -11,6 +11,7 @@ pub type Command =
   | watch(run: Name, after: Size)
   | abandon(run: Name, client: Name)
   | drop(run: Name)
+  | pull(run: Name, name: Name, time: Time)
   | join(run: Name, client: Name)
 
 // After JOIN, each line on the connection is a report.
@@ -34,6 +35,7 @@ pub fn parse_command(line: [u8]) -> Command {
       :watch(parse_name(run), Size.of(parse_number(after)) else fail Rejection.syntax)
     ["ABANDON", run, client] => :abandon(parse_name(run), parse_name(client))
     ["DROP", run] => :drop(parse_name(run))
+    ["PULL", run, name, time] => :pull(parse_name(run), parse_name(name), parse_number(time))
     ["JOIN", run, client] => :join(parse_name(run), parse_name(client))
     else => fail Rejection.syntax
   }

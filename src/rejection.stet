@@ -1,4 +1,4 @@
-// Why a line was refused. The sender gets "ERR", the case's name and its message.
+// Why a line was refused. The sender gets "ERR", the case's code and its message.
 pub table Rejection | message: Str {
   syntax            | "that isn't a command here, or an argument is malformed or out of range"
   run_exists        | "a run already has that name"
@@ -15,5 +15,11 @@ pub table Rejection | message: Str {
   not_open          | "no such operation is waiting for its outcome"
   wrong_kind        | "a write can't end with SAW, nor a read with WROTE"
   too_many_open     | "this client has 10000 operations waiting for their outcomes"
+  same_time         | "another of the run's pulls has that time"
+  too_many_pulls    | "the run has 1000 pulls already"
   down              | "the collector's memory is nearly full"
+}
+
+pub fn Rejection.code(self) -> Text {
+  if self is :too_many_pulls { "too_many" } else { @name }
 }

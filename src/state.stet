@@ -12,6 +12,7 @@ import ./violation { Violation }
 
 const max_runs = 10_000
 const max_clients_per_run = 1_000
+const max_pulls_per_run = 1_000
 
 pub type RunId = distinct Int
 
@@ -51,6 +52,8 @@ pub data State {
   landed: LandedTable = store.Table(),
   // A run's violations are numbered from 1.
   violations: store.Table<(RunId, Size), Violation> = store.Table(),
+  // When engineers pulled cables. The checker never reads these.
+  pulls: store.Table<(RunId, Name), Time> = store.Table(),
   // The runs that have been dropped, and still have rows to be removed.
   dropped: store.Table<RunId, Name> = store.Table(),
 }
@@ -164,6 +167,18 @@ pub fn State.create_run(edit self, name: Name, clients: [Name]) {
 
 pub fn State.run(self, name: Name) -> Run { @runs.get(name) else fail Rejection.no_run }
 
+// Adds a pull, or moves the one that has this name.
+pub fn State.record_pull(edit self, run_name: Name, name: Name, time: Time) {
+  run = @run(run_name).id
+  if @pulls.get((run, name)) == time { return }
+  if @pulls.all().under(run).values().has(time) { fail Rejection.same_time }
+  if not @pulls.has((run, name)) and @pulls.count_under(run) >= max_pulls_per_run {
+    fail Rejection.too_many_pulls
+  }
+
+  @pulls.put((run, name), time)
+}
+
 // The name is free at once. A run may have too many rows for one change, so `sweep` removes those.
 pub fn State.drop_run(edit self, name: Name) {
   claim if is_valid(old self) { is_valid(self) }
@@ -171,6 +186,7 @@ pub fn State.drop_run(edit self, name: Name) {
   id = @run(name).id
   @runs.remove(name)
   _ = @clients.remove_range(:under(id))
+  _ = @pulls.remove_range(:under(id))
   @dropped.insert(id, name)
 }
 

@@ -85,3 +85,23 @@ test "there can be 10000 runs, but no more" {
   state.drop_run("run-0")
   expect state.create_run("t", ["ann"]) succeeds
 }
+
+test "a pull can be moved, but not to another's time" {
+  var state = new_run(["ann"])
+  state.record_pull("t", "a", 5)
+  state.record_pull("t", "b", 3)
+  state.record_pull("t", "a", 5)
+  expect state.record_pull("t", each("a", "c"), 3) fails :same_time
+  state.record_pull("t", "a", 1)
+  state.record_pull("t", "c", 5)
+  expect state.pulls.all().values() == [1, 3, 5]
+}
+
+test "each run has its own pulls, which are dropped with it" {
+  var state = new_run(["ann"])
+  state.create_run("u", ["ann"])
+  for i in 0..1_000 { state.record_pull("t", "p{i}", i) }
+  state.record_pull("u", "p0", 1)
+  state.drop_run("t")
+  expect state.pulls.all().to_list() == [((RunId(2), "p0"), 1)]
+}

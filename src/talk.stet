@@ -27,7 +27,7 @@ pub fn handle_connection(edit connection: listener.Connection) {
   run_commands(edit connection) catch e {
     match e {
       listener.EndReason(reason) => fail reason
-      Rejection(reason) => connection.send("ERR {reason.name} {reason.message}\n")
+      Rejection(reason) => connection.send("ERR {reason.code()} {reason.message}\n")
       error.Error(failure) => {
         Log.line("can't save a change: {failure}")
         connection.send("ERR down the collector can't save, and may be out of memory or disk\n")
@@ -69,6 +69,10 @@ fn run_command(edit connection: listener.Connection, number: Size, command: Comm
         state.drop_run(run)
       })
 
+      connection.send("OK\n")
+    }
+    :pull(run, name, time) => {
+      database.change(rules.no_caller(), (state, _) => state.record_pull(run, name, time))
       connection.send("OK\n")
     }
     :join(run, client) => collect_reports(edit connection, number, run, client)
