@@ -361,6 +361,26 @@ test "when two engineers record pulls with the same time at once, one succeeds" 
   })
 }
 
+test "a lost write is listed once, after the pull where it was first noticed" {
+  with_server(() => {
+    _ = send("ann", "CREATE t ann bob\nJOIN t ann\n{ann_writes}\nWRITE 41 3 6\nWROTE 42 3\nEND")
+    expect send("engineer", "LOSSES t") == "OK 0"
+    _ = send("bob", "JOIN t bob")
+    for i, (block, value) in [(7, "junk"), (6, "-"), (7, "ann:1"), (6, "-"), (6, "ann:2")] {
+      _ = send("bob", "READ {i + 5}0 {i} {block}\nSAW {i + 5}5 {i} {value}")
+    }
+
+    _ = send("bob", "END")
+    _ = send("engineer", "PULL t late 76\nPULL t tied 75\nPULL t early 66")
+    expect send("engineer", "LOSSES t") == """
+      OK 2
+      ann:3 block=6 violations=2 first=2
+      ann:2 block=7 violations=1 first=3 after=tied
+      """
+    expect refusal("lost", "LOSSES u") == "no_run"
+  })
+}
+
 test "a shutdown doesn't wait for an idle connection or a watcher" {
   with_server(() => {
     expect send("engineer", "RUNS") == "OK 0"

@@ -12,6 +12,7 @@ pub type Command =
   | abandon(run: Name, client: Name)
   | drop(run: Name)
   | pull(run: Name, name: Name, time: Time)
+  | losses(run: Name)
   | join(run: Name, client: Name)
 
 // After JOIN, each line on the connection is a report.
@@ -36,6 +37,7 @@ pub fn parse_command(line: [u8]) -> Command {
     ["ABANDON", run, client] => :abandon(parse_name(run), parse_name(client))
     ["DROP", run] => :drop(parse_name(run))
     ["PULL", run, name, time] => :pull(parse_name(run), parse_name(name), parse_number(time))
+    ["LOSSES", run] => :losses(parse_name(run))
     ["JOIN", run, client] => :join(parse_name(run), parse_name(client))
     else => fail Rejection.syntax
   }

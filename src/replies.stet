@@ -2,6 +2,8 @@
 import ./checker
 import ./client { Client }
 import ./history { Name, Operation }
+import ./losses
+import ./pulls
 import ./state { Run, State }
 import ./violation { Violation }
 
@@ -28,6 +30,24 @@ pub fn summary(state: State, run: Run) -> Text {
 
 fn describe_client(name: Name, client: Client, open: Int) -> Text {
   "{name} {client.status.name} time={client.time} reports={client.reports} open={open}"
+}
+
+// This may have a line for every write, so it's built in place.
+pub fn list_losses(state: State, name: Name) -> Text {
+  run = state.run(name).id
+  timeline = pulls.in_order(state, run)
+  found = losses.by_write(state, run)
+  var text = "OK {found.size}\n"
+  for write, loss in found {
+    text.add("{write.text()} block={loss.block} violations={loss.violations} first={loss.first}")
+    if pulls.latest_at(timeline, loss.noticed_at) is some(at) {
+      text.add(" after={timeline[at].name}")
+    }
+
+    text.add("\n")
+  }
+
+  text
 }
 
 // A heading, which says how many lines follow, and then a line for each operation.

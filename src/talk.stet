@@ -1,4 +1,5 @@
 // Handles one connection. A change gets its reply only once it's on disk.
+import cores
 import error
 import net
 import server/listener
@@ -10,7 +11,7 @@ import ./rejection { Rejection }
 import ./replies
 import ./reports
 import ./room
-import ./state { database }
+import ./state { database, State }
 import ./watch
 
 const max_line_size = 64 << 10  // The longest CREATE fits.
@@ -75,8 +76,23 @@ fn run_command(edit connection: listener.Connection, number: Size, command: Comm
       database.change(rules.no_caller(), (state, _) => state.record_pull(run, name, time))
       connection.send("OK\n")
     }
+    :losses(run) => send_survey(edit connection, state => replies.list_losses(state, run))
     :join(run, client) => collect_reports(edit connection, number, run, client)
   }
+}
+
+// Sends a reply that takes a walk through a whole run. Other connections are served meanwhile.
+fn send_survey(
+  edit connection: listener.Connection,
+  describe: pure fn(State) -> Text fails Rejection,
+) {
+  reply = survey(describe)
+  connection.send(reply)
+}
+
+fn survey(describe: pure fn(State) -> Text fails Rejection) -> Frozen<Text> {
+  state = database.state()
+  cores.compute(() => Frozen.of(describe(state))) else fail listener.EndReason.aborted
 }
 
 // Each reply is the number of this client's reports that are saved, so a client that joins again
