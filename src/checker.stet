@@ -34,6 +34,12 @@ pub fn is_done(state: State, run: RunId) -> Bool {
   next_in_queue(state, run) is none and horizon(state, run) is none
 }
 
+// Whether every client is past the moment, and all that ended by then has been checked.
+pub fn has_checked_through(state: State, run: RunId, moment: Time) -> Bool {
+  client.is_before(moment, horizon(state, run))
+    and client.is_before(moment, next_in_queue(state, run)?.end)
+}
+
 // The open write, if there is one, whose outcome the next check needs.
 pub fn waiting_for(state: State, run: RunId) -> OperationId? {
   awaited_write(state, run, try next_in_queue(state, run))

@@ -26,6 +26,13 @@ fn refusal(connection: Str, lines: Str) -> Text {
   "not refused: {text}"
 }
 
+// Joins on a new connection, and sends reports that are separated by commas.
+fn report(run: Str, client: Str, lines: Str) {
+  replies = send(client, "JOIN {run} {client}\n{lines.replace(", ", "\n")}").lines()
+  expect replies.count(it => it.starts_with("OK ")) == lines.count(", ") + 2
+  close(client)
+}
+
 fn summary(connection: Str) -> Text { send(connection, "STATUS t").lines()[1] }
 
 fn receive(connection: Str) -> Text {
@@ -378,6 +385,55 @@ test "a lost write is listed once, after the pull where it was first noticed" {
       ann:2 block=7 violations=1 first=3 after=tied
       """
     expect refusal("lost", "LOSSES u") == "no_run"
+  })
+}
+
+test "a write is old only if it was shown to have landed strictly before the pull" {
+  with_server(() => {
+    expect send("engineer", "CREATE u ann\nPULL u p 10") == "OK\nOK"
+    report("u", "ann", "WRITE 1 1 1, TIMEOUT 2 1, WRITE 3 2 2, TIMEOUT 4 2, READ 5 3 1")
+    report("u", "ann", "SAW 6 3 ann:1, WRITE 7 4 3, WROTE 10 4, READ 11 5 1, SAW 12 5 ann:1")
+    report("u", "ann", "READ 13 6 2, SAW 14 6 ann:2, READ 15 7 4, SAW 16 7 junk, END")
+    expect send("engineer", "PULLS u") == """
+      OK 2
+      DONE checked=4 violations=1
+      p time=10 damaged=1 survived=1 unknown=0 unread=0
+      """
+    expect send("engineer", "LOSSES u") == "OK 0"
+  })
+}
+
+test "a pull is pending while an earlier read waits for a write's outcome" {
+  with_server(() => {
+    expect send("engineer", "CREATE v ann bob\nPULL v p 50") == "OK\nOK"
+    report("v", "ann", "WRITE 1 1 7, TICK 90")
+    report("v", "bob", "READ 2 1 7, SAW 3 1 ann:1, READ 60 2 7, SAW 61 2 ann:1, END")
+    expect send("engineer", "PULLS v") == """
+      OK 2
+      RUNNING checked=0 violations=0 waiting_for=ann:1
+      p time=50 pending
+      """
+    expect send("engineer", "ABANDON v ann") == "OK"
+    expect send("engineer", "PULLS v") == """
+      OK 2
+      DONE checked=2 violations=0
+      p time=50 damaged=0 survived=1 unknown=0 unread=0
+      """
+  })
+}
+
+// This runs many times, with a crash, a power loss or a disk fault at each step in turn.
+test "whatever fails, an acknowledged pull is kept, and so is an acknowledged move" {
+  with_server(() => {
+    expect send("engineer", "CREATE t ann") == "OK"
+    replies = simulate(() => send("puller", "PULL t p 1\nPULL t p 2"))
+    acknowledged = replies.lines().count(it => it == "OK")
+    wait(2s)
+
+    power_loss()
+    start([])
+    stages: List<Text> = ["", "p time=1 pending", "p time=2 pending"]
+    expect stages[acknowledged..].has(send("later", "PULLS t").lines()[2..].join("\n"))
   })
 }
 

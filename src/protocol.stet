@@ -13,6 +13,7 @@ pub type Command =
   | drop(run: Name)
   | pull(run: Name, name: Name, time: Time)
   | losses(run: Name)
+  | pulls(run: Name)
   | join(run: Name, client: Name)
 
 // After JOIN, each line on the connection is a report.
@@ -38,6 +39,7 @@ pub fn parse_command(line: [u8]) -> Command {
     ["DROP", run] => :drop(parse_name(run))
     ["PULL", run, name, time] => :pull(parse_name(run), parse_name(name), parse_number(time))
     ["LOSSES", run] => :losses(parse_name(run))
+    ["PULLS", run] => :pulls(parse_name(run))
     ["JOIN", run, client] => :join(parse_name(run), parse_name(client))
     else => fail Rejection.syntax
   }

@@ -1,6 +1,8 @@
 // The text that engineers are sent.
+import ./census
 import ./checker
 import ./client { Client }
+import ./fates { Fate }
 import ./history { Name, Operation }
 import ./losses
 import ./pulls
@@ -48,6 +50,27 @@ pub fn list_losses(state: State, name: Name) -> Text {
   }
 
   text
+}
+
+pub fn list_pulls(state: State, name: Name) -> Text {
+  run = state.run(name)
+  timeline = pulls.in_order(state, run.id)
+  findings = census.findings_of(state, run.id)
+  blocks = findings.chunks_by(finding => finding.block)
+  counts = Fate.all.map(fate => census.count(blocks, timeline, fate))
+
+  var lines: List<Text> = [summary(state, run)]
+  for at, pull in timeline {
+    outcome = if checker.has_checked_through(state, run.id, pull.time) {
+      Fate.all.map(fate => "{fate.name}={counts[Int(fate)][at]}").join(" ")
+    } else {
+      "pending"
+    }
+
+    lines.push("{pull.name} time={pull.time} {outcome}")
+  }
+
+  listing(lines)
 }
 
 // A heading, which says how many lines follow, and then a line for each operation.

@@ -77,6 +77,7 @@ fn run_command(edit connection: listener.Connection, number: Size, command: Comm
       connection.send("OK\n")
     }
     :losses(run) => send_survey(edit connection, state => replies.list_losses(state, run))
+    :pulls(run) => send_survey(edit connection, state => replies.list_pulls(state, run))
     :join(run, client) => collect_reports(edit connection, number, run, client)
   }
 }
