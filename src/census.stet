@@ -1,6 +1,7 @@
 // Counts a run's blocks by what became of them at each pull. It all comes from what the checker has
 // saved, so a pull may be recorded or moved at any time.
 import ./fates { Fate, Finding, Walk }
+import ./history { Block }
 import ./pulls { Pull }
 import ./state { RunId, State }
 
@@ -53,4 +54,12 @@ fn add_block(edit changes: List<Int>, findings: [Finding], timeline: [Pull], fat
 
     pull = until
   }
+}
+
+// Returns the blocks that are unread at this pull.
+pub fn unread(blocks: [[Finding]], timeline: [Pull], pull: Size) -> List<Block> {
+  blocks.filter_map(findings => {
+    var walk = Walk()
+    if walk.go_to(findings, timeline, pull).0 is some(:unread) { findings[0].block } else { none }
+  })
 }

@@ -388,6 +388,71 @@ test "a lost write is listed once, after the pull where it was first noticed" {
   })
 }
 
+// Returns the reply's lines with slashes between them.
+fn ask(command: Str) -> Text { send("engineer", command).replace("\n", " / ") }
+
+test "a run's pulls are counted as it's checked, and again when they're added or moved" {
+  with_server(() => {
+    expect ask("CREATE t ann bob\nPULL t p1 100") == "OK / OK"
+    report("t", "ann", "WRITE 10 1 7, WROTE 20 1, WRITE 30 2 7, WROTE 40 2, WRITE 41 3 8")
+    report("t", "ann", "WROTE 42 3, WRITE 43 4 9, WROTE 44 4, WRITE 45 5 10, WROTE 46 5")
+    report("t", "ann", "WRITE 150 6 9, WROTE 160 6, END")
+    report("t", "bob", "TICK 100")
+    expect ask("PULLS t") == "OK 2 / RUNNING checked=0 violations=0 / p1 time=100 pending"
+    expect refusal("early", "UNREAD t p1") == "pending"
+    expect ask("LOSSES t") == "OK 0"
+
+    // Ann's last write hasn't been checked yet.
+    report("t", "bob", "TICK 101")
+    expect ask("PULLS t").ends_with("/ p1 time=100 damaged=0 survived=0 unknown=0 unread=4")
+    expect ask("UNREAD t p1") == "OK 4 / 7 / 8 / 9 / 10"
+
+    report("t", "bob", "READ 110 1 7, SAW 120 1 ann:1, READ 121 2 8, SAW 122 2 ann:3")
+    report("t", "bob", "READ 130 3 7, SAW 140 3 ann:1, TICK 200")
+    expect ask("LOSSES t") == "OK 1 / ann:2 block=7 violations=2 first=1 after=p1"
+    expect send("engineer", "PULLS t") == """
+      OK 2
+      RUNNING checked=3 violations=2
+      p1 time=100 damaged=1 survived=1 unknown=1 unread=1
+      """
+    expect ask("UNREAD t p1") == "OK 1 / 10"
+
+    report("t", "bob", "READ 310 4 10, SAW 320 4 -, READ 330 5 7, SAW 340 5 ann:1, END")
+    expect ask("PULL t p2 300") == "OK"
+    if each(false, true) {
+      close("engineer")
+      power_loss()
+      start([])
+    }
+
+    expect send("engineer", "LOSSES t\nPULLS t") == """
+      OK 2
+      ann:2 block=7 violations=3 first=1 after=p1
+      ann:5 block=10 violations=1 first=3 after=p2
+      OK 3
+      DONE checked=5 violations=4
+      p1 time=100 damaged=1 survived=1 unknown=2 unread=0
+      p2 time=300 damaged=2 survived=0 unknown=0 unread=2
+      """
+    expect ask("UNREAD t p2") == "OK 2 / 8 / 9"
+
+    // The pull moves to the moment when the read of block 8 began.
+    verdicts = send("watcher", "WATCH t")
+    expect ask("PULL t p1 121") == "OK"
+    expect ask("LOSSES t").starts_with("OK 2 / ann:2 block=7 violations=3 first=1 /")
+    expect ask("PULLS t").contains("/ p1 time=121 damaged=1 survived=0 unknown=2 unread=1 /")
+    expect ask("UNREAD t p1") == "OK 1 / 8"
+    expect send("later watcher", "WATCH t") == verdicts
+
+    expect refusal("a", "PULL t p3 300") == "same_time"
+    expect ask("PULL t p2 300") == "OK"
+    expect refusal("b", "UNREAD t p3") == "no_pull"
+    expect refusal("c", "PULLS nope") == "no_run"
+    expect refusal("d", "UNREAD nope p1") == "no_run"
+    expect ask("DROP t\nCREATE t ann\nPULLS t") == "OK / OK / OK 1 / RUNNING checked=0 violations=0"
+  })
+}
+
 test "a write is old only if it was shown to have landed strictly before the pull" {
   with_server(() => {
     expect send("engineer", "CREATE u ann\nPULL u p 10") == "OK\nOK"
@@ -399,7 +464,7 @@ test "a write is old only if it was shown to have landed strictly before the pul
       DONE checked=4 violations=1
       p time=10 damaged=1 survived=1 unknown=0 unread=0
       """
-    expect send("engineer", "LOSSES u") == "OK 0"
+    expect send("engineer", "LOSSES u\nUNREAD u p") == "OK 0\nOK 0"
   })
 }
 
@@ -413,6 +478,7 @@ test "a pull is pending while an earlier read waits for a write's outcome" {
       RUNNING checked=0 violations=0 waiting_for=ann:1
       p time=50 pending
       """
+    expect refusal("early", "UNREAD v p") == "pending"
     expect send("engineer", "ABANDON v ann") == "OK"
     expect send("engineer", "PULLS v") == """
       OK 2

@@ -14,6 +14,7 @@ pub type Command =
   | pull(run: Name, name: Name, time: Time)
   | losses(run: Name)
   | pulls(run: Name)
+  | unread(run: Name, pull: Name)
   | join(run: Name, client: Name)
 
 // After JOIN, each line on the connection is a report.
@@ -40,6 +41,7 @@ pub fn parse_command(line: [u8]) -> Command {
     ["PULL", run, name, time] => :pull(parse_name(run), parse_name(name), parse_number(time))
     ["LOSSES", run] => :losses(parse_name(run))
     ["PULLS", run] => :pulls(parse_name(run))
+    ["UNREAD", run, pull] => :unread(parse_name(run), parse_name(pull))
     ["JOIN", run, client] => :join(parse_name(run), parse_name(client))
     else => fail Rejection.syntax
   }

@@ -17,6 +17,8 @@ pub table Rejection | message: Str {
   too_many_open     | "this client has 10000 operations waiting for their outcomes"
   same_time         | "another of the run's pulls has that time"
   too_many_pulls    | "the run has 1000 pulls already"
+  no_pull           | "the run has no such pull"
+  pending           | "the run hasn't been checked as far as that pull"
   down              | "the collector's memory is nearly full"
 }
 

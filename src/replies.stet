@@ -6,6 +6,7 @@ import ./fates { Fate }
 import ./history { Name, Operation }
 import ./losses
 import ./pulls
+import ./rejection { Rejection }
 import ./state { Run, State }
 import ./violation { Violation }
 
@@ -71,6 +72,19 @@ pub fn list_pulls(state: State, name: Name) -> Text {
   }
 
   listing(lines)
+}
+
+pub fn list_unread(state: State, run_name: Name, name: Name) -> Text {
+  run = state.run(run_name).id
+  timeline = pulls.in_order(state, run)
+  at = timeline.find_where(pull => pull.name == name) else fail Rejection.no_pull
+  if not checker.has_checked_through(state, run, timeline[at].time) { fail Rejection.pending }
+
+  findings = census.findings_of(state, run)
+  unread = census.unread(findings.chunks_by(finding => finding.block), timeline, at)
+  var text = "OK {unread.size}\n"
+  for block in unread { text.add("{block}\n") }
+  text
 }
 
 // A heading, which says how many lines follow, and then a line for each operation.

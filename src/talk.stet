@@ -78,6 +78,8 @@ fn run_command(edit connection: listener.Connection, number: Size, command: Comm
     }
     :losses(run) => send_survey(edit connection, state => replies.list_losses(state, run))
     :pulls(run) => send_survey(edit connection, state => replies.list_pulls(state, run))
+    :unread(run, pull) =>
+      send_survey(edit connection, state => replies.list_unread(state, run, pull))
     :join(run, client) => collect_reports(edit connection, number, run, client)
   }
 }
