@@ -5,7 +5,10 @@ import ./checker
 import ./helpers { check_all, new_run, report }
 import ./history { Name, Operation, OperationId, Outcome, Time, Value }
 import ./protocol { Answer, Report }
+import ./pulls { Pull }
+import ./replies
 import ./reports
+import ./state { State }
 import ./violation { Violation }
 
 const clients: List<Name> = ["ann", "bob", "cy"]
@@ -156,6 +159,56 @@ fn is_sure_to_precede(earlier: Operation, later: Operation) -> Bool {
   earlier.outcome is :written | :saw(_) and earlier.end < later.start
 }
 
+// ## The model of pulls
+
+// The acknowledged writes and the reads that have been checked so far.
+data Checked { good: List<Operation>, accused: List<Operation> }
+
+fn pull_of(read: Operation, pulls: [Pull]) -> Pull? {
+  pulls.filter(it => it.time <= read.end).max_by(it => it.time)
+}
+
+fn Checked.fate(self, block: Int, pull: Pull, pulls: [Pull]) -> Text {
+  shown = @good.filter(it => it.block == block and value_of(it) is :tag(_))
+  old_writes = shown.filter(it => it.end < pull.time).map(value_of)
+  owners = @accused.filter(it => it.block == block).filter_map(it => pull_of(it, pulls))
+  reads_since = shown.filter(it => it.outcome is :saw(_) and it.start > pull.time)
+
+  if owners.has(pull) { return "damaged" }
+  if reads_since.any(it => old_writes.has(value_of(it))) { return "survived" }
+  if old_writes.is_empty() { return "" }
+  has_new_write = shown.any(it => not old_writes.has(value_of(it)))
+  if has_new_write or owners.any(it => it.time > pull.time) { "unknown" } else { "unread" }
+}
+
+fn Checked.blocks_with(self, fate: Str, pull: Pull, pulls: [Pull]) -> List<Int> {
+  blocks = Set.of((@good + @accused).map(it => it.block)).keys().sorted()
+  blocks.filter(block => @fate(block, pull, pulls) == fate)
+}
+
+// Groups the violations by hand, from the headings that WATCH sends.
+fn losses_by_hand(violations: [Violation], pulls: [Pull]) -> List<Text> {
+  named = violations.map(found => {
+    heading = replies.describe_violation(1, found).lines()[0].words().list()
+    if heading[2] == "stale" or heading[2] == "vanished" {
+      "{heading[heading.size - 4]}"
+    } else {
+      ""
+    }
+  })
+
+  var lines = List<Text>()
+  for at, write in named {
+    if write == "" or named[..at].has(write) { continue }
+    accused = violations[at].read
+    after = if pull_of(accused, pulls) is some(pull) { " after={pull.name}" } else { "" }
+    count = named.count(it => it == write)
+    lines.push("{write} block={accused.block} violations={count} first={at + 1}{after}")
+  }
+
+  lines
+}
+
 // ## Random histories
 
 // There are few times and blocks, so that ties and overlaps are common.
@@ -185,16 +238,16 @@ fn random_history(edit rng: Rng) -> List<Operation> {
   operations
 }
 
-// One busy block, on storage that sometimes returns one of its last few values. Some operations are
-// slow, so that many others come and go while they run.
-fn long_history(edit rng: Rng) -> List<Operation> {
+// Busy blocks, on storage that sometimes returns one of a block's last few values. Some operations
+// are slow, so that many others come and go while they run.
+fn long_history(edit rng: Rng, blocks: Size = 1) -> List<Operation> {
   var operations = List<Operation>(), effects = List<(Time, Size)>()
   for number in 0..80 {
     duration = rng.below(if rng.chance(0.7) { 4 } else { 40 })
     outcomes: List<Outcome> = [:written, :write_timed_out, :saw(:blank)]
     operations.push(Operation {
       id: OperationId { client: clients[rng.below(3)], number },
-      block: 0,
+      block: rng.below(blocks),
       start: number,
       end: number + duration,
       outcome: outcomes[rng.weighted([4.0, 1.0, 6.0]) else 0],
@@ -203,9 +256,10 @@ fn long_history(edit rng: Rng) -> List<Operation> {
     effects.push((number + rng.below(duration + 1), number))
   }
 
-  var values: List<Value> = [:blank]
+  var contents = List.filled_by(blocks, _ => List.filled(1, Value.blank))
   for (_, number) in effects.sorted() {
     edit operation = operations[number]
+    edit values = contents[operation.block]
     if operation.outcome is :saw(_) {
       age = if rng.chance(0.8) { 0 } else { rng.below(min(values.size, 6)) }
       operation.outcome = :saw(values[values.size - 1 - age])
@@ -285,6 +339,10 @@ fn Stream.steps(self) -> List<Text> {
 
 // Takes the clients' steps at random and uneven speeds, and checks at random points.
 fn collect(streams: [Stream], edit rng: Rng) -> Verdicts {
+  verdicts_of(deliver(streams, edit rng, (_, _) => {}))
+}
+
+fn deliver(streams: [Stream], edit rng: Rng, after_step: fn(edit State, edit Rng)) -> State {
   var state = new_run(clients), unsent = streams.map(it => it.steps().reversed())
   speeds = clients.map(_ => F64(1 << rng.below(6)))
   while unsent.any(lines => not lines.is_empty()) {
@@ -296,9 +354,14 @@ fn collect(streams: [Stream], edit rng: Rng) -> Verdicts {
     }
 
     checker.check(edit state, "t", rng.below(4))
+    after_step(edit state, edit rng)
   }
 
   check_all(edit state)
+  state
+}
+
+fn verdicts_of(state: State) -> Verdicts {
   run = state.run("t")
   expect checker.is_done(state, run.id) and state.open.size() == 0
   Verdicts {
@@ -306,6 +369,76 @@ fn collect(streams: [Stream], edit rng: Rng) -> Verdicts {
     checked: run.reads_checked,
     unjudged: run.reads_unjudged,
   }
+}
+
+// Pulls often tie with operations, and several may come between two of them.
+fn random_pulls(edit rng: Rng, last_time: Time) -> List<Pull> {
+  var times = List.filled_by(last_time + 1, time => time)
+  rng.shuffle(edit times)
+  List.filled_by(rng.below(9), i => Pull { name: "p{i}", time: times[i] })
+}
+
+// Whether every client is past the moment.
+fn is_past(state: State, moment: Time) -> Bool {
+  state.clients.all().values().all(it => it.status is not :reporting or it.time > moment)
+}
+
+// Compares the replies with the model's, by as much of the history as has been checked.
+fn expect_model_replies(state: State, operations: [Operation], bad: [Operation], pulls: [Pull]) {
+  queued = state.queue.all().values()
+  done = operations.filter(it => {
+    it.outcome is :written | :saw(_) and is_past(state, it.end) and not queued.has(it)
+  })
+
+  checked = Checked {
+    good: done.filter(it => not bad.has(it)),
+    accused: done.filter(it => bad.has(it)),
+  }
+
+  var lines: List<Text> = [replies.status(state, "t").lines()[1]]
+  for pull in pulls.sorted_by(it => it.time) {
+    if not is_past(state, pull.time) or queued.any(it => it.end <= pull.time) {
+      lines.push("{pull.name} time={pull.time} pending")
+      expect replies.list_unread(state, "t", pull.name) fails :pending
+      continue
+    }
+
+    counts = ["damaged", "survived", "unknown", "unread"].map(fate => {
+      "{fate}={checked.blocks_with(fate, pull, pulls).size}"
+    })
+
+    lines.push("{pull.name} time={pull.time} {counts.join(" ")}")
+    unread = checked.blocks_with("unread", pull, pulls).map(block => "{block}")
+    expect replies.list_unread(state, "t", pull.name) == replies.listing(unread)
+  }
+
+  expect replies.list_pulls(state, "t") == replies.listing(lines)
+  losses = losses_by_hand(state.violations.all().values(), pulls)
+  expect replies.list_losses(state, "t") == replies.listing(losses)
+}
+
+// Records the pulls at random points among the reports, each at a wrong time before its right one.
+// The replies are compared with the model's along the way, and at the end.
+fn deliver_with_pulls(streams: [Stream], bad: [Operation], pulls: [Pull], edit rng: Rng) -> State {
+  operations = reported(streams)
+  var unsent = pulls + pulls.map(it => Pull { ..it, time: it.time + 1_000 })
+  var recorded = Map<Name, Pull>()
+  var state = deliver(streams, edit rng, (so_far, dice) => {
+    if dice.chance(0.4) and unsent.pop() is some(pull) {
+      so_far.record_pull("t", pull.name, pull.time) catch e { panic("refused: {e.name}") }
+      recorded[pull.name] = pull
+    }
+
+    if dice.chance(0.1) {
+      expect_model_replies(so_far, operations, bad, recorded.values()) catch e {
+        panic("refused: {e.name}")
+      }
+    }
+  })
+
+  for pull in pulls { state.record_pull("t", pull.name, pull.time) }
+  expect_model_replies(state, operations, bad, pulls)
+  state
 }
 
 // ## Tests
@@ -404,6 +537,45 @@ test "losing a client's last reports never gets working storage accused" (seed: 
 
     check_all(edit state)
     expect checker.is_done(state, state.run("t").id) and state.violations.size() == 0
+  }
+}
+
+test "pulls get the model's answers and change no verdict, however they and the reports arrive" (
+  seed: u64,
+) {
+  var rng = random.new(seed)
+  for round in 0..6 {
+    streams = if round < 3 { random_run(edit rng) } else { random_lossy_run(edit rng) }
+    bad = bad_reads_with_losses(reported(streams), streams)
+    pulls = random_pulls(edit rng, 20)
+    (one, other) = (
+      deliver_with_pulls(streams, bad, pulls, edit rng),
+      deliver_with_pulls(streams, bad, pulls, edit rng),
+    )
+    expect verdicts_of(one) == collect(streams, edit rng)
+    expect replies.list_pulls(one, "t") == replies.list_pulls(other, "t")
+    expect replies.list_losses(one, "t") == replies.list_losses(other, "t")
+  }
+}
+
+fn long_run_with_pulls(edit rng: Rng) -> State {
+  blocks = rng.between(1, 12)
+  streams = random_streams(long_history(edit rng, blocks), edit rng)
+  bad = reads_that_misfit(reported(streams), fits_without_cycle)
+  deliver_with_pulls(streams, bad, random_pulls(edit rng, 130), edit rng)
+}
+
+test "on a long history with many blocks, pulls get the model's answers" (seed: u64) {
+  var rng = random.new(seed)
+  _ = long_run_with_pulls(edit rng)
+}
+
+test "the random pulls reach every fate, on one block and on two" {
+  var rng = random.new(1)
+  text = List.filled_by(100, _ => replies.list_pulls(long_run_with_pulls(edit rng), "t")).join("")
+  for fate in ["damaged", "survived", "unknown", "unread"] {
+    expect text.words().list().count(it => it == "{fate}=1") >= 20
+    expect text.words().has("{fate}=2")
   }
 }
 
