@@ -58,5 +58,7 @@ None. The owner has settled the earlier ones, and each is now a rule below or in
 - A write that was never reported is old for a pull, or not, by the `unjudged` reads that saw it.
 - A pull can be moved even when its run has 1,000. A 1,001st at another pull's time gets
   `ERR same_time`. When the collector is full, `PULL` gets `ERR down`, as `CREATE` does.
+- `LOSSES`, `PULLS` and `UNREAD` get `ERR down` if there isn't enough memory to work out the answer.
+  They work again once another run is dropped, or the collector is restarted with more.
 - Each reply to `LOSSES`, `PULLS` or `UNREAD` describes the run at one moment. A pull's counts can
   still change once it's no longer pending, as later operations are checked or pulls are recorded.

@@ -2,6 +2,7 @@
 import cores
 import error
 import net
+import tasks
 import server/listener
 import server/rules
 import ./connections { Connections }
@@ -76,26 +77,24 @@ fn run_command(edit connection: listener.Connection, number: Size, command: Comm
       database.change(rules.no_caller(), (state, _) => state.record_pull(run, name, time))
       connection.send("OK\n")
     }
-    :losses(run) => send_survey(edit connection, state => replies.list_losses(state, run))
-    :pulls(run) => send_survey(edit connection, state => replies.list_pulls(state, run))
-    :unread(run, pull) =>
-      send_survey(edit connection, state => replies.list_unread(state, run, pull))
+    :losses(run) => connection.send(survey(state => replies.list_losses(state, run)))
+    :pulls(run) => connection.send(survey(state => replies.list_pulls(state, run)))
+    :unread(run, pull) => connection.send(survey(state => replies.list_unread(state, run, pull)))
     :join(run, client) => collect_reports(edit connection, number, run, client)
   }
 }
 
-// Sends a reply that takes a walk through a whole run. Other connections are served meanwhile.
-fn send_survey(
-  edit connection: listener.Connection,
-  describe: pure fn(State) -> Text fails Rejection,
-) {
-  reply = survey(describe)
-  connection.send(reply)
-}
-
+// Works out a reply that takes a walk through a whole run. Other connections are served meanwhile.
 fn survey(describe: pure fn(State) -> Text fails Rejection) -> Frozen<Text> {
   state = database.state()
-  cores.compute(() => Frozen.of(describe(state))) else fail listener.EndReason.aborted
+  reply = tasks.isolated(
+    () => cores.compute(() => Frozen.of(describe(state)))
+  ) catch tasks.StopReport(report) {
+    if report.reason is :memory { fail Rejection.down }
+    none
+  }
+
+  reply else fail listener.EndReason.aborted
 }
 
 // Each reply is the number of this client's reports that are saved, so a client that joins again

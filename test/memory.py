@@ -110,6 +110,21 @@ def the_silent_client_can_still_catch_up():
     await_reply("STATUS t", "DONE checked=5000 violations=0")
 
 
+def a_survey_that_does_not_fit_is_refused_until_there_is_room():
+    do("CREATE t ann")
+    do("PULL t p 1000000")
+    assert report("t", "ann", itertools.islice(writes("ann"), 300_000)) == 300_000
+    do("ABANDON t ann")
+    answer = "p time=1000000 damaged=0 survived=0 unknown=0 unread=1000"
+    await_reply("PULLS t", answer)
+
+    do("CREATE hog ann")
+    report("hog", "ann", writes("ann"))
+    assert ask("PULLS t") == ["ERR down the collector's memory is nearly full"]
+    do("DROP hog")
+    await_reply("PULLS t", answer)
+
+
 with small_collector():
     dropping_a_run_makes_room_for_one_that_is_stuck()
 for name, history in itertools.product(["ann", "a" * 24], [writes, stale_reads]):
@@ -117,3 +132,5 @@ for name, history in itertools.product(["ann", "a" * 24], [writes, stale_reads])
         a_run_that_filled_the_collector_gets_its_verdicts(name, history)
 with small_collector():
     the_silent_client_can_still_catch_up()
+with small_collector():
+    a_survey_that_does_not_fit_is_refused_until_there_is_room()
