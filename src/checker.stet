@@ -36,6 +36,13 @@ pub fn is_done(state: State, run: RunId) -> Bool {
 
 // Whether every client is past the moment, and all that ended by then has been checked.
 pub fn has_checked_through(state: State, run: RunId, moment: Time) -> Bool {
+  claim if is_valid(state) {
+    result
+      == (timing.all_are_past(state, run, moment) and every key: (RunId, Time, OperationId) {
+        if key.0 == run and state.queue.row(key) is not none { key.1 > moment }
+      })
+  }
+
   client.is_before(moment, horizon(state, run))
     and client.is_before(moment, next_in_queue(state, run)?.end)
 }

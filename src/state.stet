@@ -102,6 +102,13 @@ pub State is saved_state.Stored {
     )
     proved require kept_verdicts
 
+    pulls_stand = after.pulls.all_changes(before.pulls, (key, _, now) => {
+      now is not none or after.dropped.has(key.0)
+    })
+
+    kept_pulls = tx.keeps_rule("a pull is never removed while its run exists", pulls_stand)
+    proved require kept_pulls
+
     // The rules above let a dropped run's rows go, so only a run that's gone may count as dropped.
     drops_are_real = after.dropped.all_changes(before.dropped, (id, _, now) => {
       name = now else return true
@@ -123,10 +130,11 @@ pub State is saved_state.Stored {
   }
 }
 
-// Whether these are the same runs and clients as `earlier` had, with nothing taken back.
+// Whether these are the same runs, clients and pulls as `earlier` had, with nothing taken back.
 pub spec fn State.extends(self, earlier: State) -> Bool {
   @runs_created == earlier.runs_created
     and identical(@dropped, earlier.dropped)
+    and identical(@pulls, earlier.pulls)
     and (every key: (RunId, Name) {
       if earlier.clients.row(key) is some(was) {
         @clients.row(key) is some(now) and now.follows(was)
@@ -169,6 +177,17 @@ pub fn State.run(self, name: Name) -> Run { @runs.get(name) else fail Rejection.
 
 // Adds a pull, or moves the one that has this name.
 pub fn State.record_pull(edit self, run_name: Name, name: Name, time: Time) {
+  claim if is_valid(old self) { is_valid(self) }
+
+  // It changes no verdict, and no other pull.
+  claim identical(self, State { ..old self, pulls: @pulls })
+  claim if fails { identical(self, old self) }
+  claim if succeeds {
+    @runs.row(run_name) is some(run)
+      and @pulls.row((run.id, name)) == time
+      and @pulls.differs_only_at(old @pulls, (run.id, name))
+  }
+
   run = @run(run_name).id
   if @pulls.get((run, name)) == time { return }
   if @pulls.all().under(run).values().has(time) { fail Rejection.same_time }

@@ -74,6 +74,13 @@ test "a write can't be changed or removed" {
   }))
 }
 
+test "a pull can be removed only by dropping its run" {
+  var state = busy_run()
+  state.record_pull("t", "p", 1)
+  expect not is_allowed(state, after => after.pulls.remove((RunId(1), "p")))
+  expect is_allowed(state, after => after.drop_run("t") catch _ { panic("the run exists") })
+}
+
 test "a run that still exists can't be marked as dropped" {
   expect not is_allowed(busy_run(), after => after.dropped.put(RunId(1), "t"))
 }
