@@ -106,10 +106,8 @@ fn add_stretch(edit changes: List<Int>, from: Size, until: Size) {
 
 // Returns the blocks that are unread at this pull.
 pub fn unread(blocks: [[Finding]], timeline: [Pull], pull: Size) -> List<Block> {
-  blocks.filter_map(findings => if is_unread(findings, timeline, pull) {
-    findings[0].block
-  } else {
-    none
+  blocks.filter_map(findings => {
+    if is_unread(findings, timeline, pull) { findings[0].block } else { none }
   })
 }
 

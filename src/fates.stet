@@ -79,6 +79,19 @@ fn Walk.next_change(self, findings: [Finding], timeline: [Pull], pull: Size) -> 
   max(pull + 1, pulls.latest_at(timeline, moment) else panic("this pull is no later"))
 }
 
+// A block is never called safe without evidence, and none that holds an old write is left out.
+pub proof fn no_block_is_overlooked(findings: [Finding], timeline: [Pull], pull: Size) {
+  require pull < timeline.size
+
+  spec time = timeline[pull].time
+  spec fate = fate_by_rule(findings, timeline, pull)
+
+  claim if has_old_write(findings, time) { fate is not none }
+  claim if fate is some(:survived) {
+    any it in findings { it.end < time and it.fact is :landed(until) and until > time }
+  }
+}
+
 // ## What the claims above say
 
 // The rule as README.md gives it, which looks at every finding.
@@ -106,7 +119,7 @@ spec fn is_after_next(finding: Finding, timeline: [Pull], pull: Int) -> Bool {
   timeline.get(pull + 1) is some(next) and next.time <= finding.end
 }
 
-pub spec fn has_old_write(findings: [Finding], time: Time) -> Bool {
+spec fn has_old_write(findings: [Finding], time: Time) -> Bool {
   any it in findings { it.fact is :landed(_) and it.end < time }
 }
 
