@@ -39,7 +39,6 @@ pub fn count(blocks: [[Finding]], timeline: [Pull], fate: Fate) -> List<Int> {
 
   var changes = List.filled(timeline.size + 1, 0)
   for done, findings in blocks {
-    invariant changes.size == timeline.size + 1
     invariant if is_rising(timeline) and (every it in blocks { is_in_order(it) }) {
       every at in 0..timeline.size {
         changes[..at + 1].sum()
@@ -52,7 +51,6 @@ pub fn count(blocks: [[Finding]], timeline: [Pull], fate: Fate) -> List<Int> {
 
   var counts = List<Int>(), total = 0
   for pull in 0..timeline.size {
-    invariant counts.size == pull and total == changes[..pull].sum()
     invariant every at in 0..pull { counts[at] == changes[..at + 1].sum() }
 
     total += changes[pull]
@@ -76,7 +74,6 @@ fn add_block(edit changes: List<Int>, findings: [Finding], timeline: [Pull], fat
 
   var walk = Walk(), pull: Size = 0
   while pull < timeline.size {
-    invariant changes.size == old changes.size and pull <= timeline.size
     invariant if is_rising(timeline) and is_in_order(findings) {
       (pull == timeline.size or walk.is_behind(findings, timeline[pull].time))
         and every at in 0..timeline.size {

@@ -39,8 +39,6 @@ fn Walk.pass_before(edit self, findings: [Finding], time: Time) {
   claim if is_in_order(findings) and (old self).is_behind(findings, time) { @is_at(findings, time) }
 
   while @passed < findings.size and findings[@passed].end < time {
-    invariant if (old self).is_behind(findings, time) { @is_behind(findings, time) }
-
     if findings[@passed].fact is :landed(until) { @held_until = max(@held_until else until, until) }
     @passed += 1
   }

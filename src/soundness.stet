@@ -102,9 +102,11 @@ pub proof fn evidence_is_proof(found: Violation, effects: [Effect]) {
   :stale(seen, newer) = found.reason else return
   prove evidence.has(seen.first) and evidence.has(newer.first) and evidence.has(newer.write)
   if max(newer.write.start, newer.first.start) <= seen.landed_by() {
+    // Then only the newer tag's last witness shows which of the two came later.
     prove evidence.has(newer.last)
   }
 
+  // The newer tag was on the block after the other had landed, and a tag never comes back.
   prove position(effects, newer.write.id) > position(effects, seen.write.id)
 }
 
