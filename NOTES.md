@@ -1,7 +1,10 @@
 # Notes
 
 ## Open questions
-None. The owner has settled the earlier ones, and each is now a rule below or in README.md.
+- **Is `ERR too_late` the right answer to an `ADD` that reaches back to a read that has been
+  judged?** The ticket puts no limit on the time. But the newcomer wouldn't be past that read's end
+  (rule 4), and could report a write that explains or convicts it (rules 1, 2 and 5). So just those
+  times are refused. Taking them would mean withdrawing verdicts that engineers have been sent.
 
 ## Rules that must always hold
 1. Storage that works is never accused. Reading a write that timed out is never a violation in
@@ -19,7 +22,8 @@ None. The owner has settled the earlier ones, and each is now a rule below or in
    old write there. Every block with an old write is counted exactly once.
 8. Pulls change no verdict, and a finished run's answers don't depend on when its pulls or reports
    arrived.
-9. A pull that was acknowledged survives a crash.
+9. A pull or an `ADD` that was acknowledged survives a crash.
+10. A run never loses a client, and `ADD` changes none that it already has.
 
 ## Other rules
 - A tag that an earlier run left on a block is mistaken for this run's, so blank the blocks first.
@@ -62,3 +66,10 @@ None. The owner has settled the earlier ones, and each is now a rule below or in
   They work again once another run is dropped, or the collector is restarted with more.
 - Each reply to `LOSSES`, `PULLS` or `UNREAD` describes the run at one moment. A pull's counts can
   still change once it's no longer pending, as later operations are checked or pulls are recorded.
+- `ADD` gets `ERR too_late` if a read that ended at or after its time has been judged, and it has
+  no other reason to be refused. Other clients' times, checked writes and pulls don't stand in its
+  way. When the collector is full, it gets `ERR down`, as `CREATE` does.
+- Builds without `ADD` didn't save where a run's last judged read ended. If such a run has judged
+  any, then until it judges another, `ADD` takes that to be the latest moment that it can have been.
+- A pull at or after a newcomer's time is pending again until the newcomer is past it. Writes that
+  were checked before the `ADD` stay checked.
