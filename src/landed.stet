@@ -24,12 +24,14 @@ pub fn Landed.new(write: Operation, witness: Operation) -> Landed {
   Landed { write, first: witness, last: witness }
 }
 
-// Witnesses are added in the order that they ended, so `first` stays as it is.
+// Witnesses mostly come in the order that they ended. But a client that's added to a run may read a
+// write that has already been checked, and finish first.
 pub fn Landed.add_witness(edit self, witness: Operation) {
-  require confirms(witness, @write), witness.end >= @first.end
-  claim @landed_by() == old @landed_by()
+  require confirms(witness, @write)
+  claim @landed_by() == min(old @landed_by(), witness.end)
   claim @held_until() == max(old @held_until(), witness.start)
 
+  if (witness.end, witness.id) < (@first.end, @first.id) { @first = witness }
   if witness.start > @last.start { @last = witness }
 }
 
