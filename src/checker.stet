@@ -170,6 +170,7 @@ fn check_operation(edit state: State, edit run: Run, operation: Operation, edit 
 
   if operation.is_write() { return add_witness(edit state, run.id, operation, operation) }
 
+  state.judged_through.put(run.id, operation.end)
   write = source_of(state, run.id, operation)
   if judge(state, run.id, operation, write, edit comparisons) is some(found) {
     // A bad read is no witness, or it would get the correct reads after it accused too.

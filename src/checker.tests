@@ -175,3 +175,18 @@ test "a run is held up by the clients that are furthest behind, and by an awaite
   names: List<Name> = ["ann", "bob", "cy", "di"]
   expect names.filter(name => is_held_up_by(state, run, name)) == ["ann", "cy", "di"]
 }
+
+test "the end of the last judged read is kept whatever it saw, until the run is dropped" {
+  var state = new_run(["ann"])
+  report(edit state, "ann", "WRITE 1 1 0, WROTE 2 1, READ 3 2 0, TIMEOUT 4 2, TICK 5")
+  check_all(edit state)
+  expect state.judged_through.size() == 0
+
+  (block, value) = each((0, "ann:1"), (0, "-"), (0, "junk"), (1, "-"))
+  report(edit state, "ann", "READ 5 3 {block}, SAW 6 3 {value}, WRITE 7 4 0, WROTE 8 4")
+  report(edit state, "ann", "READ 9 5 0, SAW 10 5 ann:4")  // Ann isn't past this one.
+  check_all(edit state)
+  expect state.judged_through.all().values() == [6]
+  state.drop_run("t")
+  expect state.judged_through.size() == 0
+}

@@ -52,6 +52,8 @@ pub data State {
   landed: LandedTable = store.Table(),
   // A run's violations are numbered from 1.
   violations: store.Table<(RunId, Size), Violation> = store.Table(),
+  // The end of the last read that has been judged. No client can be added at or before it.
+  judged_through: store.Table<RunId, Time> = store.Table(),
   // When engineers pulled cables. The checker never reads these.
   pulls: store.Table<(RunId, Name), Time> = store.Table(),
   // The runs that have been dropped, and still have rows to be removed.
@@ -206,6 +208,7 @@ pub fn State.drop_run(edit self, name: Name) {
   @runs.remove(name)
   _ = @clients.remove_range(:under(id))
   _ = @pulls.remove_range(:under(id))
+  @judged_through.remove(id)
   @dropped.insert(id, name)
 }
 
