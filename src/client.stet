@@ -8,7 +8,7 @@ pub type Status = reporting | ended | abandoned
 
 pub type Client {
   pub readonly status: Status = :reporting,
-  pub readonly time: Time = 0,        // of its latest report
+  pub readonly time: Time = 0,        // of its latest report, or when they begin
   pub readonly reports: Size = 0,     // how many have been accepted
   pub readonly connection: Size = 0,  // the newest that has joined, which alone may report
   pub readonly last_started: OperationNumber? = none,
@@ -17,7 +17,8 @@ pub type Client {
 pub Client is store.Row { connection as "joins" }
 pub Client is Equal
 
-pub fn Client.new() -> Client { Client {} }
+// Its reports begin at `time`.
+pub fn Client.new(time: Time = 0) -> Client { Client { time } }
 
 // A client that has reported at a moment may have more to say about that same moment.
 pub spec fn Client.is_past(self, moment: Time) -> Bool {

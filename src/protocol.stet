@@ -9,6 +9,7 @@ pub type Command =
   | list_runs
   | status(run: Name)
   | watch(run: Name, after: Size)
+  | add(run: Name, client: Name, time: Time)
   | abandon(run: Name, client: Name)
   | drop(run: Name)
   | pull(run: Name, name: Name, time: Time)
@@ -36,6 +37,7 @@ pub fn parse_command(line: [u8]) -> Command {
     ["WATCH", run] => :watch(parse_name(run), 0)
     ["WATCH", run, after] =>
       :watch(parse_name(run), Size.of(parse_number(after)) else fail Rejection.syntax)
+    ["ADD", run, client, time] => :add(parse_name(run), parse_name(client), parse_number(time))
     ["ABANDON", run, client] => :abandon(parse_name(run), parse_name(client))
     ["DROP", run] => :drop(parse_name(run))
     ["PULL", run, name, time] => :pull(parse_name(run), parse_name(name), parse_number(time))

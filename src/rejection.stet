@@ -6,6 +6,9 @@ pub table Rejection | message: Str {
   too_many          | "there are 10000 runs already"
   no_run            | "there's no such run"
   no_client         | "the run has no such client"
+  client_exists     | "the run already has a client with that name"
+  too_many_clients  | "the run has 1000 clients already"
+  too_late          | "the run's reads may have been judged as far as that time"
   replaced          | "this client has joined on a newer connection"
   ended             | "this client's reports have ended"
   abandoned         | "this client has been abandoned"
@@ -23,5 +26,5 @@ pub table Rejection | message: Str {
 }
 
 pub fn Rejection.code(self) -> Text {
-  if self is :too_many_pulls { "too_many" } else { @name }
+  if self is :too_many_clients | :too_many_pulls { "too_many" } else { @name }
 }

@@ -76,15 +76,23 @@ pub State is saved_state.Stored {
     kept_clients = tx.keeps_rule("a client never takes back what it has reported", clients_advance)
     proved require kept_clients
 
-    // A run that gained or lost a client would be checked too early.
-    rosters_stand = after.clients.all_changes(before.clients, (key, was, now) => {
-      (was is not none or Int(key.0) > before.runs_created)
-        and (now is not none or after.dropped.has(key.0))
+    // A run that lost a client would be checked too early.
+    rosters_stand = after.clients.all_changes(before.clients, (key, _, now) => {
+      now is not none or after.dropped.has(key.0)
     })
 
-    kept_rosters =
-      tx.keeps_rule("a run has the same clients for as long as it exists", rosters_stand)
+    kept_rosters = tx.keeps_rule("a run never loses a client while it exists", rosters_stand)
     proved require kept_rosters
+
+    newcomers_are_past = after.clients.all_changes(before.clients, (key, was, now) => {
+      newcomer = now else return true
+      judged = before.judged_through.get(key.0) else return true
+      was is not none or Int(key.0) > before.runs_created or newcomer.time > judged
+    })
+
+    kept_newcomers =
+      tx.keeps_rule("a new client is past every read that has been judged", newcomers_are_past)
+    proved require kept_newcomers
 
     writes_stand = after.writes.all_changes(before.writes, (key, was, _) => {
       was is none or before.dropped.has(key.0)
@@ -176,6 +184,16 @@ pub fn State.create_run(edit self, name: Name, clients: [Name]) {
 }
 
 pub fn State.run(self, name: Name) -> Run { @runs.get(name) else fail Rejection.no_run }
+
+// Adds a client whose reports begin at `time`. A verdict is never changed, so that has to be after
+// every read that has been judged.
+pub fn State.add_client(edit self, run_name: Name, name: Name, time: Time) {
+  run = @run(run_name)
+  if @clients.has((run.id, name)) { fail Rejection.client_exists }
+  if @clients.count_under(run.id) >= max_clients_per_run { fail Rejection.too_many_clients }
+  if @judged_through.get(run.id) is some(judged) and time <= judged { fail Rejection.too_late }
+  @clients.insert((run.id, name), Client(time))
+}
 
 // Adds a pull, or moves the one that has this name.
 pub fn State.record_pull(edit self, run_name: Name, name: Name, time: Time) {

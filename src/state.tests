@@ -57,11 +57,17 @@ test "a client's reports can't be taken back" {
   expect not is_allowed(busy_run(), after => after.clients.put((RunId(1), "ann"), Client()))
 }
 
-test "a run can't lose or gain a client, except by being dropped" {
+test "a run can't lose a client, except by being dropped" {
   state = busy_run()
   expect not is_allowed(state, after => after.clients.remove((RunId(1), "ann")))
-  expect not is_allowed(state, after => after.clients.put((RunId(1), "bob"), Client()))
   expect is_allowed(state, after => after.drop_run("t") catch _ { panic("the run exists") })
+}
+
+test "a run can gain a client only after the last read that has been judged" {
+  state = busy_run()
+  time = each(0, 4, 5)
+  expect is_allowed(state, after => after.clients.put((RunId(1), "bob"), Client(time)))
+    == (time == 5)
 }
 
 test "a write can't be changed or removed" {

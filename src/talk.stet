@@ -57,6 +57,10 @@ fn run_command(edit connection: listener.Connection, number: Size, command: Comm
     :list_runs => connection.send(replies.listing(database.state().runs.all().keys()))
     :status(run) => connection.send(replies.status(database.state(), run))
     :watch(run, after) => watch.follow(edit connection, run, after)
+    :add(run, client, time) => {
+      database.change(rules.no_caller(), (state, _) => state.add_client(run, client, time))
+      connection.send("OK\n")
+    }
     :abandon(run, client) => {
       database.change(rules.no_caller(), (state, tx) => {
         tx.allow_when_full()  // A run that has filled the collector can still be brought to an end.
