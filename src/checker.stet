@@ -47,6 +47,20 @@ pub fn has_checked_through(state: State, run: RunId, moment: Time) -> Bool {
     and client.is_before(moment, next_in_queue(state, run)?.end)
 }
 
+// Returns the end of the last read that has been judged. Earlier builds didn't save that, so for
+// their reads it's the latest that it can have been.
+pub fn judged_through(state: State, run: Run) -> Time? {
+  if state.judged_through.get(run.id) is some(end) { return end }
+  if run.reads_checked == 0 and run.reads_unjudged == 0 { return none }
+
+  // A client reported the read, every client was past it, and nothing in the queue ended earlier.
+  clients = state.clients.all().under(run.id).values()
+  var latest: Int = try clients.filter(it => it.last_started is not none).map(it => it.time).max()
+  if client.horizon(clients) is some(time) { latest = min(latest, time - 1) }
+  if next_in_queue(state, run.id) is some(next) { latest = min(latest, next.end) }
+  Time.of(latest)
+}
+
 // The open write, if there is one, whose outcome the next check needs.
 pub fn waiting_for(state: State, run: RunId) -> OperationId? {
   awaited_write(state, run, try next_in_queue(state, run))

@@ -1,6 +1,7 @@
 // The saved data, and the rules that every change to it has to follow.
 import server/saved_state
 import server/store
+import ./checker
 import ./client { Client }
 import ./completeness
 import ./history { Block, Name, Operation, OperationId, OperationNumber, Started, Time }
@@ -86,7 +87,7 @@ pub State is saved_state.Stored {
 
     newcomers_are_past = after.clients.all_changes(before.clients, (key, was, now) => {
       newcomer = now else return true
-      judged = before.judged_through.get(key.0) else return true
+      judged = after.judged_through.get(key.0) else return true
       was is not none or Int(key.0) > before.runs_created or newcomer.time > judged
     })
 
@@ -191,7 +192,13 @@ pub fn State.add_client(edit self, run_name: Name, name: Name, time: Time) {
   run = @run(run_name)
   if @clients.has((run.id, name)) { fail Rejection.client_exists }
   if @clients.count_under(run.id) >= max_clients_per_run { fail Rejection.too_many_clients }
-  if @judged_through.get(run.id) is some(judged) and time <= judged { fail Rejection.too_late }
+  if checker.judged_through(self, run) is some(judged) {
+    if time <= judged { fail Rejection.too_late }
+
+    // If this was worked out from the clients' times, the newcomer's reports would push it later.
+    @judged_through.put(run.id, judged)
+  }
+
   @clients.insert((run.id, name), Client(time))
 }
 
