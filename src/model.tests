@@ -441,6 +441,114 @@ fn deliver_with_pulls(streams: [Stream], bad: [Operation], pulls: [Pull], edit r
   state
 }
 
+// ## Clients that are added
+
+// Ann makes all the writes and none of the reads, which would soon make it too late to add anyone.
+fn leave_reads_to_others(edit history: List<Operation>) {
+  for edit operation in history {
+    if operation.is_write() {
+      operation.id.client = "ann"
+    } else if operation.id.client == "ann" {
+      operation.id.client = "bob"
+    }
+
+    if operation.outcome is :saw(:tag(tag)) {
+      operation.outcome = :saw(:tag(OperationId { ..tag, client: "ann" }))
+    }
+  }
+}
+
+// Leaves out what the client began before this time. It starts with a TICK, in place of its ADD.
+fn Stream.begin_at(edit self, time: Time) {
+  early = @reports.filter_map(it => {
+    if it is :start(start, number, _, _) and start < time { number } else { none }
+  })
+
+  @reports.retain(it => match it {
+    :start(_, number, _, _) | :finish(_, number, _) => not early.has(number)
+    :tick(at) => at >= time
+    :end => true
+  })
+
+  @reports.insert(0, :tick(time))
+}
+
+// Adds Bob and Cy at random points. The stream of one that's refused is left with just an END.
+fn deliver_with_adds(edit streams: List<Stream>, edit rng: Rng, edit events: List<Text>) -> State {
+  var state = new_run(["ann"]), unsent = streams.map(it => it.steps().reversed())
+  var judged = List<Operation>()
+  speeds = [1e6, 10.0.powi(rng.below(7)), 10.0.powi(rng.below(7))]
+  while unsent.any(lines => not lines.is_empty()) {
+    sender = rng.weighted(List.filled_by(3, i => speeds[i] * F64(unsent[i].size)))
+      else panic("one is left")
+    name = clients[sender]
+    line = unsent[sender].pop() else panic("it had a weight")
+    if not state.clients.has((state.run("t").id, name)) {
+      :tick(time) = streams[sender].reports[0] else panic("a newcomer begins with a TICK")
+      if judged.any(read => read.end >= time) {
+        expect state.add_client("t", name, time) fails :too_late
+        events.push("refused")
+        unsent[sender].clear()
+        streams[sender].reports = [:end]
+      } else {
+        state.add_client("t", name, time)
+        if not judged.is_empty() { events.push("added after a verdict") }
+      }
+    } else if line == "ABANDON" {
+      reports.abandon(edit state, "t", name)
+    } else {
+      report(edit state, name, line)
+    }
+
+    (queued, landed) = (state.queue.all().values(), state.landed.all().to_list())
+    checker.check(edit state, "t", rng.below(4))
+    judged.append(queued[..queued.size - state.queue.size()].filter(it => not it.is_write()))
+    if landed.any(((key, row)) => state.landed.get(key)?.first != row.first) {
+      events.push("read before a checked write ended")
+    }
+  }
+
+  check_all(edit state)
+  state
+}
+
+// All that WATCH sends for a run that's done.
+fn transcript(state: State) -> List<Text> {
+  state.violations.all().map(row => replies.describe_violation(row.key().1, row.value()))
+    + [replies.summary(state, state.run("t"))]
+}
+
+// Compares a run that's added to with the model, and with one that had its clients from the start.
+fn try_newcomers(is_long: Bool, edit rng: Rng, edit events: List<Text>) {
+  last_time = if is_long { 60 } else { 12 }
+  var history = if is_long { long_history(edit rng, 3) } else { random_history(edit rng) }
+  if rng.chance(0.5) { leave_reads_to_others(edit history) }
+
+  var streams = random_streams(history, edit rng)
+  for edit stream in streams[1..] {
+    stream.begin_at(rng.below(last_time))
+    is_lost = not is_long and rng.chance(0.3)
+    if is_lost {
+      stream.reports.truncate(rng.between(1, stream.reports.size - 1))
+    }
+  }
+
+  var state = deliver_with_adds(edit streams, edit rng, edit events)
+  operations = reported(streams)
+  bad = if is_long {
+    reads_that_misfit(operations, fits_without_cycle)
+  } else {
+    bad_reads_with_losses(operations, streams)
+  }
+
+  expect verdicts_of(state).violations.map(it => it.read) == bad
+  expect transcript(state) == transcript(deliver(streams, edit rng, (_, _) => {}))
+
+  pulls = random_pulls(edit rng, 2 * last_time)
+  for pull in pulls { state.record_pull("t", pull.name, pull.time) }
+  expect_model_replies(state, operations, bad, pulls)
+}
+
 // ## Tests
 
 test "the reads that are flagged are exactly those that no order explains" (seed: u64) {
@@ -568,6 +676,19 @@ fn long_run_with_pulls(edit rng: Rng) -> State {
 test "on a long history with many blocks, pulls get the model's answers" (seed: u64) {
   var rng = random.new(seed)
   _ = long_run_with_pulls(edit rng)
+}
+
+test "a run ends up the same whenever its clients are added, unless that's too late" (seed: u64) {
+  var rng = random.new(seed), events = List<Text>()
+  for round in 0..10 { try_newcomers(round % 5 == 0, edit rng, edit events) }
+}
+
+test "the random newcomers come too late, after verdicts, and behind writes that were checked" {
+  var rng = random.new(1), events = List<Text>()
+  for round in 0..500 { try_newcomers(round % 5 == 0, edit rng, edit events) }
+  for event in ["refused", "added after a verdict", "read before a checked write ended"] {
+    expect events.count(it => it == event) >= 20
+  }
 }
 
 test "the random pulls reach every fate, on one block and on two" {
