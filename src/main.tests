@@ -639,6 +639,62 @@ test "a newcomer may read a write that has been checked, and a pull waits for it
   })
 }
 
+test "a watcher that hasn't been sent DONE goes on to a newcomer's violations" {
+  with_server(() => {
+    expect ask("CREATE t ann\nWATCH t") == "OK / OK"
+    expect send("adder", "ADD t bob 50") == "OK"
+    _ = send("ann", "JOIN t ann\n{ann_writes}\nEND")
+    expect receive("engineer") == ""
+    _ = send("bob", "JOIN t bob\n{bob_reads}\nEND")
+    expect receive("engineer") == "{stale_read}\nDONE checked=1 violations=1"
+  })
+}
+
+test "when two engineers add the same client at once, one succeeds, and its time is kept" {
+  with_server(() => {
+    expect ask("CREATE t ann") == "OK"
+    replies = simulate(only: [], () => tasks.map_index(2, i => send("e{i}", "ADD t cy {i}")))
+    expect replies.sorted()
+      == ["ERR client_exists the run already has a client with that name", "OK"]
+    winner = replies.find("OK") else panic("one succeeded")
+    expect ask("STATUS t").ends_with("/ cy reporting time={winner} reports=0 open=0")
+  })
+}
+
+test "when an ADD races with the check of a read, the read waits or the ADD is refused" {
+  with_server(() => {
+    _ = send("ann", "CREATE t ann\nJOIN t ann\nREAD 10 1 7\nSAW 20 1 -")
+    (_, reply) = simulate(
+      only: [],
+      () => tasks.all(() => send("ann", "END"), () => send("adder", "ADD t cy 20")),
+    )
+    wait(2s)
+    if reply == "OK" {
+      expect summary("engineer") == "RUNNING checked=0 violations=0"
+    } else {
+      expect reply.starts_with("ERR too_late ")
+      expect summary("engineer") == "DONE checked=1 violations=0"
+    }
+  })
+}
+
+// This runs many times, with a crash, a power loss or a disk fault at each step in turn.
+test "whatever fails, an acknowledged ADD is kept, and the run's other clients stay as they were" {
+  with_server(() => {
+    _ = send("ann", "CREATE t ann\nJOIN t ann\nREAD 10 1 7\nSAW 20 1 -\nEND")
+    reply = simulate(() => send("adder", "ADD t cy 200"))
+    wait(2s)
+
+    power_loss()
+    start([])
+    ann = "ann ended time=20 reports=3 open=0"
+    cy = "cy reporting time=200 reports=0 open=0"
+    status = ask("STATUS t")
+    expect status == "OK 3 / RUNNING checked=1 violations=0 / {ann} / {cy}"
+      or (reply != "OK" and status == "OK 2 / DONE checked=1 violations=0 / {ann}")
+  })
+}
+
 test "a shutdown doesn't wait for an idle connection or a watcher" {
   with_server(() => {
     expect send("engineer", "RUNS") == "OK 0"
