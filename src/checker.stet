@@ -1,6 +1,7 @@
 // Checks a run's operations one at a time, in the order that they ended. Ties go by their ids. One
 // is checked only when nothing that's still to be reported could affect it, so the verdicts and
-// their order depend on the history alone.
+// their order depend on the history alone. A client that's added later may go back before writes
+// that have been checked, which changes no verdict, but never before a read.
 import ./client
 import ./completeness { is_accepted, is_dealt_with, keeps_accepted, skips_nothing }
 import ./history { Name, Operation, OperationId, Time }
@@ -50,13 +51,18 @@ pub fn has_checked_through(state: State, run: RunId, moment: Time) -> Bool {
 // Returns the end of the last read that has been judged. Earlier builds didn't save that, so for
 // their reads it's the latest that it can have been.
 pub fn judged_through(state: State, run: Run) -> Time? {
+  claim if state.judged_through.row(run.id) is some(end) { result == end }
+  claim if is_valid(state) and validity.was_created(state, run.id) and result is some(end) {
+    validity.is_settled(state, run.id, end)
+  }
+
   if state.judged_through.get(run.id) is some(end) { return end }
   if run.reads_checked == 0 and run.reads_unjudged == 0 { return none }
 
   // A client reported the read, every client was past it, and nothing in the queue ended earlier.
   clients = state.clients.all().under(run.id).values()
   var latest: Int = try clients.filter(it => it.last_started is not none).map(it => it.time).max()
-  if client.horizon(clients) is some(time) { latest = min(latest, time - 1) }
+  if horizon(state, run.id) is some(time) { latest = min(latest, time - 1) }
   if next_in_queue(state, run.id) is some(next) { latest = min(latest, next.end) }
   Time.of(latest)
 }
@@ -75,9 +81,7 @@ pub fn is_held_up_by(state: State, run: RunId, name: Name) -> Bool {
 // Checks at most `limit` operations, since other changes have to wait meanwhile.
 pub fn check(edit state: State, name: Name, limit: Size) {
   claim only_checks(old state, state)
-  claim if is_valid(old state) {
-    is_valid(state) and skips_nothing(old state, state) and keeps_accepted(old state, state)
-  }
+  claim if is_valid(old state) { checks_in_full(old state, state) }
 
   // It waits for nothing but the clients, and the outcome of a write that was read.
   claim if succeeds
@@ -100,9 +104,7 @@ pub fn check(edit state: State, name: Name, limit: Size) {
     }
 
     invariant only_checks(old state, state) and run.id == id
-    invariant if is_valid(old state) {
-      is_valid(state) and skips_nothing(old state, state) and keeps_accepted(old state, state)
-    }
+    invariant if is_valid(old state) { checks_in_full(old state, state) }
 
     next = next_in_queue(state, run.id) else break
     if not is_ready(state, run.id, next, reported_until) { break }
@@ -130,6 +132,14 @@ spec fn only_checks(before: State, after: State) -> Bool {
     and every key: (RunId, Time, OperationId) {
       after.queue.row(key) is none or after.queue.row(key) == before.queue.row(key)
     }
+}
+
+// What they leave behind, if the state was valid.
+spec fn checks_in_full(before: State, after: State) -> Bool {
+  is_valid(after)
+    and skips_nothing(before, after)
+    and keeps_accepted(before, after)
+    and timing.closes_judged_reads(before, after)
 }
 
 fn horizon(state: State, run: RunId) -> Time? {
@@ -179,7 +189,11 @@ fn check_operation(edit state: State, edit run: Run, operation: Operation, edit 
   claim only_checks(old state, state) and run.id == old run.id
   claim identical(state.runs, old state.runs) and identical(state.queue, old state.queue)
   claim if is_valid(old state) and is_due(old state, run.id, operation) {
-    is_valid(state) and is_dealt_with(state, run.id, operation) and keeps_accepted(old state, state)
+    is_valid(state)
+      and is_dealt_with(state, run.id, operation)
+      and keeps_accepted(old state, state)
+      and timing.closes_judged_reads(old state, state)
+      and (operation.is_write() or timing.is_closed(state, run.id, operation.end))
   }
 
   if operation.is_write() { return add_witness(edit state, run.id, operation, operation) }
@@ -269,6 +283,7 @@ fn add_witness(edit state: State, run: RunId, write: Operation, witness: Operati
   claim only_checks(old state, state)
     and identical(state.runs, old state.runs)
     and identical(state.queue, old state.queue)
+    and identical(state.judged_through, old state.judged_through)
   claim if is_valid(old state)
       and is_due(old state, run, witness)
       and fits(old state, run, write, witness) {
@@ -285,6 +300,7 @@ spec fn fits(state: State, run: RunId, write: Operation, witness: Operation) -> 
   validity.is_accounted_for(state, run, write)
     and write.outcome is not :write_failed
     and write.start <= witness.end
+    and (witness == write or timing.is_closed(state, run, witness.end))
     and (if state.landed.row((run, write.id)) is some(seen) { seen.write == write })
     and if state.landed.row((run, write.id)) is some(seen) and witness.start > seen.held_until() {
       every key: (RunId, OperationId) {

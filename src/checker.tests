@@ -188,5 +188,6 @@ test "the end of the last judged read is kept whatever it saw, until the run is 
   check_all(edit state)
   expect state.judged_through.all().values() == [6]
   state.drop_run("t")
+  state.sweep(100)
   expect state.judged_through.size() == 0
 }

@@ -3,7 +3,8 @@
 // accepted. This doesn't use the rules in violation.stet. Nothing here runs.
 import ./history { Operation, OperationId, Time }
 import ./state { RunId, State }
-import ./validity { is_dropped, is_settled, is_valid }
+import ./timing
+import ./validity { is_dropped, is_valid }
 
 // While its run exists, an operation stays in the queue until it has been dealt with.
 pub spec fn skips_nothing(before: State, after: State) -> Bool {
@@ -38,13 +39,14 @@ pub spec fn is_accepted(state: State, run: RunId, operation: Operation) -> Bool 
       and row.write.block == operation.block
       and row.landed_by() <= operation.end
       and row.held_until() >= operation.start
-    some(:blank) => is_settled(state, run, operation.start) and every key: (RunId, OperationId) {
-      if key.0 == run
-          and state.landed.row(key) is some(row)
-          and row.write.block == operation.block {
-        row.landed_by() >= operation.start
+    some(:blank) => timing.is_closed(state, run, operation.start)
+      and every key: (RunId, OperationId) {
+        if key.0 == run
+            and state.landed.row(key) is some(row)
+            and row.write.block == operation.block {
+          row.landed_by() >= operation.start
+        }
       }
-    }
     some(:garbage(_)) | none => false
   }
 }

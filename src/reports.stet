@@ -263,6 +263,7 @@ spec fn only_records(before: State, after: State) -> Bool {
     and validity.forgets_no_write(before, after)
     and identical(after.violations, before.violations)
     and identical(after.landed, before.landed)
+    and identical(after.judged_through, before.judged_through)
     and every key: (RunId, Time, OperationId) {
       if before.queue.row(key) is some(operation) { after.queue.row(key) == some(operation) }
     }

@@ -2,7 +2,7 @@
 import server/saved_state
 import server/store
 import ./checker
-import ./client { Client }
+import ./client { Client, Status }
 import ./completeness
 import ./history { Block, Name, Operation, OperationId, OperationNumber, Started, Time }
 import ./landed { Landed }
@@ -135,6 +135,7 @@ pub State is saved_state.Stored {
       proved require timing.checks_nothing_early(before, after)
       proved require validity.forgets_no_write(before, after)
       proved require if is_valid(before) { is_valid(after) }
+      proved require if is_valid(before) { timing.closes_judged_reads(before, after) }
       proved require if is_valid(before) { completeness.skips_nothing(before, after) }
       proved require if is_valid(before) { completeness.keeps_accepted(before, after) }
     }
@@ -161,7 +162,7 @@ pub spec fn State.extends(self, earlier: State) -> Bool {
     })
 }
 
-// The clients are named in advance, since otherwise nobody could tell when all had reported.
+// Clients are named before they report, since otherwise nobody could tell when all had reported.
 pub fn State.create_run(edit self, name: Name, clients: [Name]) {
   claim if is_valid(old self) { is_valid(self) }
 
@@ -189,6 +190,28 @@ pub fn State.run(self, name: Name) -> Run { @runs.get(name) else fail Rejection.
 // Adds a client whose reports begin at `time`. A verdict is never changed, so that has to be after
 // every read that has been judged.
 pub fn State.add_client(edit self, run_name: Name, name: Name, time: Time) {
+  claim if is_valid(old self) { is_valid(self) }
+
+  // It changes no verdict, and none of the clients that there already are.
+  claim identical(self, State { ..old self, clients: @clients, judged_through: @judged_through })
+  claim if fails { identical(self, old self) }
+  claim if succeeds {
+    @runs.row(run_name) is some(run)
+      and (old @clients).row((run.id, name)) is none
+      and @clients.differs_only_at(old @clients, (run.id, name))
+      and @clients.row((run.id, name)) is some(client)
+      and (client.status, client.time, client.reports) == (Status.reporting, time, 0)
+      and client.last_started is none
+  }
+
+  // Nothing else gets it refused.
+  claim if (old @runs).row(run_name) is some(run) {
+    succeeds
+      == ((old @clients).row((run.id, name)) is none
+        and (old @clients).count_in(:under(run.id)) < 1_000
+        and not (checker.judged_through(old self, run) is some(end) and time <= end))
+  }
+
   run = @run(run_name)
   if @clients.has((run.id, name)) { fail Rejection.client_exists }
   if @clients.count_under(run.id) >= max_clients_per_run { fail Rejection.too_many_clients }
@@ -233,7 +256,6 @@ pub fn State.drop_run(edit self, name: Name) {
   @runs.remove(name)
   _ = @clients.remove_range(:under(id))
   _ = @pulls.remove_range(:under(id))
-  @judged_through.remove(id)
   @dropped.insert(id, name)
 }
 
@@ -248,5 +270,8 @@ pub fn State.sweep(edit self, limit: Int) {
   left -= @writes.remove_range(:under(run), left).size
   left -= @landed.remove_range(:under(run), left).size
   left -= @violations.remove_range(:under(run), left).size
-  if left > 0 { @dropped.remove(run) }
+  if left > 0 {
+    @judged_through.remove(run)
+    @dropped.remove(run)
+  }
 }

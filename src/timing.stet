@@ -11,6 +11,11 @@ pub spec fn all_are_past(state: State, run: RunId, moment: Time) -> Bool {
   }
 }
 
+// Whether it's too late to add a client at the moment.
+pub spec fn is_closed(state: State, run: RunId, moment: Time) -> Bool {
+  state.judged_through.row(run) is some(end) and moment <= end
+}
+
 // Whether the run has this client, and it may still report something that happened at the moment.
 pub spec fn may_report_at(state: State, run: RunId, name: Name, moment: Time) -> Bool {
   state.clients.row((run, name)) is some(client) and not client.is_past(moment)
@@ -46,6 +51,22 @@ pub spec fn checks_nothing_early(before: State, after: State) -> Bool {
     and (every key: (RunId, Size) {
       if after.violations.row(key) is some(found) and before.violations.row(key) is none {
         all_are_past(after, key.0, found.read.end)
+      }
+    })
+}
+
+// While its run exists, a read's end is closed once it has left the queue, and stays closed.
+pub spec fn closes_judged_reads(before: State, after: State) -> Bool {
+  (every key: (RunId, Time, OperationId) {
+    if before.queue.row(key) is some(read)
+        and not read.is_write()
+        and after.queue.row(key) is none {
+      before.dropped.has(key.0) or is_closed(after, key.0, key.1)
+    }
+  })
+    and (every run: RunId {
+      if before.judged_through.row(run) is some(end) {
+        before.dropped.has(run) or is_closed(after, run, end)
       }
     })
 }

@@ -9,6 +9,7 @@ pub spec fn is_valid(state: State) -> Bool {
   has_sound_ids(state)
     and is_filed_right(state)
     and has_only_started_operations(state)
+    and has_settled_reads(state)
     and has_grounded_violations(state)
     and has_grounded_landings(state)
     and every run: RunId { is_dropped(state, run) or has_no_contradiction(state, run) }
@@ -71,17 +72,30 @@ spec fn has_only_started_operations(state: State) -> Bool {
 
 spec fn was_started(state: State, run: RunId, name: Name, number: OperationNumber) -> Bool {
   was_created(state, run)
-    and if state.clients.row((run, name)) is some(client) { client.has_reached(number) }
+    and if state.clients.row((run, name)) is some(client) {
+      client.has_reached(number)
+    } else {
+      is_dropped(state, run)
+    }
 }
 
 spec fn is_on_record(state: State, run: RunId, operation: Operation) -> Bool {
   if operation.is_write() { state.writes.row((run, operation.id)) == some(operation) }
 }
 
+// Every client, whenever it was added, is past all the reads that have been judged.
+spec fn has_settled_reads(state: State) -> Bool {
+  every run: RunId {
+    if state.judged_through.row(run) is some(end) { is_settled(state, run, end) }
+  }
+}
+
 spec fn has_grounded_violations(state: State) -> Bool {
   every key: (RunId, Size) {
     if state.violations.row(key) is some(found) {
-      was_created(state, key.0) and (is_dropped(state, key.0) or is_grounded(state, key.0, found))
+      was_created(state, key.0)
+        and (is_dropped(state, key.0)
+          or (is_grounded(state, key.0, found) and timing.is_closed(state, key.0, found.read.end)))
     }
   }
 }
@@ -120,7 +134,8 @@ pub spec fn has_begun(state: State, run: RunId, tag: OperationId, moment: Time) 
       and started.start <= moment)
 }
 
-// A write counts as having taken effect only if it could have, and only by what has been checked.
+// A write counts as having taken effect only if it could have. Only a read that has been judged
+// shows that it was still there after its start.
 spec fn has_grounded_landings(state: State) -> Bool {
   every key: (RunId, OperationId) {
     if state.landed.row(key) is some(row) {
@@ -130,7 +145,8 @@ spec fn has_grounded_landings(state: State) -> Bool {
             and is_accounted_for(state, key.0, row.write)
             and row.write.outcome is not :write_failed
             and row.write.start <= row.landed_by()
-            and is_settled(state, key.0, max(row.landed_by(), row.held_until()))))
+            and (row.held_until() == row.write.start
+              or timing.is_closed(state, key.0, row.held_until()))))
     }
   }
 }
