@@ -4,7 +4,8 @@
 - **Is `ERR too_late` the right answer to an `ADD` that reaches back to a read that has been
   judged?** The ticket puts no limit on the time. But the newcomer wouldn't be past that read's end
   (rule 4), and could report a write that explains or convicts it (rules 1, 2 and 5). So just those
-  times are refused. Taking them would mean withdrawing verdicts that engineers have been sent.
+  times are refused, and which they are depends on how far checking has got. Taking them would mean
+  withdrawing verdicts that engineers have been sent.
 
 ## Rules that must always hold
 1. Storage that works is never accused. Reading a write that timed out is never a violation in
