@@ -73,3 +73,102 @@ Each of these is a gap that README.md or NOTES.md names. Each was tried, and cou
 - A second collector on the same data through a link, and a data file damaged or cut short. These
   are refused, except that a log cut short after a kill is taken as torn, with a warning.
 - `ADD` on a run that the build before `ADD` had saved.
+
+## 2027-01-07, second review, at 4a4a582
+
+Three more bugs: a standstill, a missed violation in a run from an early build, and one of speed. The
+code hasn't changed since the first review. No panic or lost report was seen, and no wrong verdict
+in a run that this build checked from the start.
+
+### Bug 1: a client that was cut off comes back, and the collector stays stuck
+
+**Input.** With `STET_MEMORY=128M`, `CREATE a ann bob` and `CREATE b cy`. Bob is cut off, and sends
+nothing. Ann streams the reports below until she gets `ERR down`, and then Cy starts on the same
+ones in run `b`. After each `ERR down`, they wait a second, join again and resume. Three minutes
+later Bob is back, and sends `JOIN a bob` / `END`.
+
+```python
+for i in itertools.count():
+    print(f"WRITE {2*i + 10} {i} {i % 1000}\nWROTE {2*i + 11} {i}")
+```
+
+**Right answer.** Bob gets `OK 1`, Ann's backlog is checked, and both runs go on. NOTES.md says that
+the others have to keep their reports "until it's back or abandoned". There's room for them: after
+`ABANDON a bob`, Ann and Cy each went on from about 250,000 reports to over 750,000.
+
+**What it did.** Bob's `END` got `ERR down the collector's memory is nearly full` on all 240 tries
+over four minutes, while the process held 34 MB. Ann and Cy got no further, and a new run's first
+report was refused too. With 512M, and tries five times a second, Bob was refused for as long, at
+107 MB. Without run `b`, he's taken at once.
+
+It took an engineer to end it. `ABANDON` did, but that gives up whatever Bob had to report. So did
+stopping Ann and Cy, and restarting the collector.
+
+### Bug 2: in a run from an early build, a lost write is neither listed as unread nor caught
+
+**Input.** On the build at cff57a4, `CREATE t ann bob`. Ann reports `READ 10 1 7` / `SAW 20 1 bob:1` /
+`END`, and then `ABANDON t bob` gives `DONE checked=0 violations=0 unjudged=1`. Start today's build
+on that data, and send `PULL t p1 100`, `PULLS t`, `UNREAD t p1` and `ADD t cy 200`. Cy reports
+`READ 200 1 7` / `SAW 210 1 -` / `END`.
+
+**Right answer.** The pull has `unread=1`, `UNREAD` lists block 7, and Cy's read is `vanished`. An
+`unjudged` read is a good one, so `bob:1` is an old write (rule 7), and no order explains a blank
+after it (rule 2). Both tickets say that their commands work on runs saved earlier. These are the
+answers when the run is begun on today's build, or on the one at 3e80767.
+
+**What it did.** All four of the pull's counts were 0, `UNREAD` gave `OK 0`, and the run ended
+`DONE checked=1 violations=0 unjudged=1`, with no warning. This matters only if somebody still holds
+a run with `unjudged` reads from a build that early.
+
+### Bug 3: 64,000 operations that hang on one block take over four minutes to check
+
+**Input.** Sixteen clients keep issuing operations on one block through a 30-second outage. All are
+answered when it ends, and the reads return what the block held before it. `CREATE t ann` with `c0`
+to `c15` as well. Ann reports `WRITE 0 1 7` / `WROTE 1 1` / `END`, and each of the others reports:
+
+```python
+for q in range(4000):
+    print(f"WRITE {10 + q} {q} 7" if q % 2 else f"READ {10 + q} {q} 7")
+for q in range(4000):
+    print(f"WROTE {30000 + q} {q}" if q % 2 else f"SAW {30000 + q} {q} ann:1")
+print("END")
+```
+
+**Right answer.** `DONE checked=32000 violations=0` in a second or two. README.md gives 50,000
+operations a second, and NOTES.md lets each client have 10,000 open.
+
+**What it did.** It gave that verdict after 264 s. With 1,000 operations for each client it took
+15 s, and with 2,000 it took 75 s. 1,000 clients with 64 open each weren't done after 200 s. When
+the reads saw the write issued just before them, in place of `ann:1`, the same 64,000 took 1.3 s.
+
+### For the owner to decide
+
+These follow from rules that NOTES.md gives, and are numbered on from the first review's.
+
+9. **Should one hung write be able to stop a run for good?** Ann, the only client, opens a write,
+   reads its tag, makes 200,000 other writes, and then reports that the first timed out. With 128M
+   she gets `ERR down` about three quarters of the way through, at 18 MB, and so can never send the
+   outcome that the run is waiting for. Retrying for 90 s, with a restart, didn't get her there. If
+   the read sees a blank, the same history is taken at once. This is item 7 at its worst.
+10. **Should one run's silent client be able to stop the other runs?** In bug 1, before Bob was back,
+    run `b` was refused after 130,000 writes though it was waiting for nobody. Alone it takes
+    720,000. NOTES.md says that "the others" get `ERR down`, but not that this reaches other runs,
+    and the error doesn't say which run to abandon or drop.
+
+### What else was tried
+
+- Four million writes with the longest names, then `ADD` and two million lost blocks. `LOSSES`,
+  `PULLS`, `UNREAD` and `WATCH` each gave the right count in under 10 s, and a restart took 28 s.
+- 1.2 million operations through nine `SIGTERM`s and `SIGKILL`s and five rewrites of the log. No
+  acknowledged report was lost, and a watcher that resumed each time got every violation once.
+- A disk that refuses writes and then recovers, by a limit on the size of files.
+- 400 random runs, half of them unfinished, saved by each of three early builds and carried on by
+  today's, with `ADD` and pulls. All matched runs begun on today's build, but for one with
+  `unjudged` reads, on the two earliest builds.
+- Up to 100 clients retrying against a full collector in one run, with and without one cut off. All
+  their reports were taken in the end.
+- 120 `PULLS` and `UNREAD`, 40 at a time, beside a reporting client in 256M. While four engineers
+  left large replies unread, further `UNREAD`s got `ERR down`, but reports were still taken.
+- A client that waits for each reply, beside 1,000 stalled runs, 100 stalled runs of 1,000 clients,
+  or 9,990 idle ones. It's 8 to 16 times slower than on an empty collector.
+- Names such as `GET`, `END` and `..`, and abandoning a client with 10,000 open writes.
