@@ -1,5 +1,6 @@
 """Starts the built collector for the scripts beside this file, and talks to it."""
 import itertools
+import math
 import os
 import socket
 import subprocess
@@ -73,3 +74,51 @@ def stale_reads(client):
     yield from ["WRITE 0 0 0", "WROTE 1 0", "WRITE 2 1 0", "WROTE 3 1"]
     for i in itertools.count(2):
         yield from [f"READ {2 * i} {i} 0", f"SAW {2 * i + 1} {i} {client}:0"]
+
+
+def stream(block=None, first=0):
+    """Writes that follow one another from time 10, to 1,000 blocks in turn or to just one."""
+    for i in itertools.count(first):
+        yield f"WRITE {2 * i + 10} {i} {i % 1000 if block is None else block}"
+        yield f"WROTE {2 * i + 11} {i}"
+
+
+class Client:
+    """Keeps the reports that are refused, and resumes with them."""
+
+    def __init__(self, run, name, lines):
+        self.run, self.name, self.lines = run, name, iter(lines)
+        self.refused, self.taken, self.last_taken = [], 0, None
+
+    def send(self, goal=math.inf):
+        """Goes on until it's refused or this many are taken, and returns how many more that is."""
+        before = self.taken
+        while True:
+            size = min(10_000, goal - self.taken)
+            self.refused += itertools.islice(self.lines, max(0, size - len(self.refused)))
+            window = self.refused[:size]
+            taken = report(self.run, self.name, window)
+            if taken:
+                self.taken, self.last_taken = self.taken + taken, window[taken - 1]
+                del self.refused[:taken]
+            if taken < 10_000:
+                return self.taken - before
+
+
+def send_until_stuck(*clients):
+    """Returns once none has got any further in ten tries."""
+    tries = 0
+    while tries < 10:
+        tries = 0 if sum(client.send() for client in clients) else tries + 1
+        time.sleep(0.05)
+
+
+def await_progress(client, goal, beside=()):
+    """Resumes until this many of its reports have been taken. The others keep trying too."""
+    deadline = time.monotonic() + PATIENCE
+    while client.taken < goal:
+        assert time.monotonic() < deadline, f"{client.name} is stuck at {client.taken} of {goal}"
+        for other in beside:
+            other.send()
+        if not client.send(goal):
+            time.sleep(0.05)
