@@ -3,6 +3,7 @@
 import ./history { Kind, Name, Operation, OperationId, OperationNumber, Outcome, Started, Time }
 import ./protocol { Answer, Report }
 import ./rejection { Rejection }
+import ./room { Memory }
 import ./state { RunId, State }
 import ./timing
 import ./validity { is_valid }
@@ -39,7 +40,12 @@ pub fn join(edit state: State, run_name: Name, name: Name, connection: Size) -> 
 pub data Receipt { counts: List<Size>, refusal: Rejection? }
 
 // The lines before a refused one are kept, so it doesn't matter how the network grouped them.
-pub fn record_lines(edit state: State, session: Session, lines: [List<u8>]) -> Receipt {
+pub fn record_lines(
+  edit state: State,
+  session: Session,
+  lines: [List<u8>],
+  memory: Memory,
+) -> Receipt {
   claim only_records(old state, state)
   claim if is_valid(old state) { is_valid(state) }
 
@@ -52,6 +58,10 @@ pub fn record_lines(edit state: State, session: Session, lines: [List<u8>]) -> R
   for done, line in lines {
     invariant only_records(old state, state) and counts.size == done
     invariant saved_reports(state, session) == saved_reports(old state, session) + done
+
+    if not room.has_room_for_report(state, session, memory) {
+      return Receipt { counts, refusal: Rejection.down }
+    }
 
     count = record(edit state, session, protocol.parse_report(line)) catch reason {
       return Receipt { counts, refusal: reason }

@@ -110,10 +110,10 @@ fn collect_reports(edit connection: listener.Connection, number: Size, run: Name
   loop {
     connection.mark_idle()
     lines = read_batch(edit connection)
-    if not room.has_room_for_reports(database.state(), session) { fail Rejection.down }
+    memory = room.measure(database.state())
     receipt = database.change(
       rules.no_caller(),
-      (state, _) => reports.record_lines(edit state, session, lines),
+      (state, _) => reports.record_lines(edit state, session, lines, memory),
     )
     connection.send(receipt.counts.map(count => "OK {count}\n").join(""))
     if receipt.refusal is some(reason) { fail reason }

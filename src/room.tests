@@ -1,0 +1,97 @@
+// Fills a collector whose memory is simulated.
+import random { Rng }
+import ./checker
+import ./connections { Counter }
+import ./history { Name }
+import ./reports
+
+const memory_limit = 2_500_000
+
+// Real rows take about this much, if their names are short.
+fn free_bytes(state: State) -> Int { memory_limit - 70 * count_rows(state) }
+
+// A client, with the reports that haven't been taken yet.
+data Sender { run: Name, name: Name, unsent: List<List<u8>> }
+
+fn Sender.new(run: Name, name: Name, lines: [Text]) -> Sender {
+  Sender { run, name, unsent: lines.map(line => copy line.bytes) }
+}
+
+// Joins, sends a batch and lets the checker catch up. Returns whether any report was taken.
+fn Sender.send(edit self, edit state: State, batch_size: Size = 500) -> Bool {
+  var counter = Counter(state)
+  (session, _) = reports.join(edit state, @run, @name, counter.next_number())
+  memory = Memory { free: max(0, free_bytes(state)), rows: count_rows(state) }
+  receipt = reports.record_lines(edit state, session, @unsent.first_items(batch_size), memory)
+  expect receipt.refusal is none | some(:down)
+  @unsent.remove_range(0, receipt.counts.size)
+
+  // Whatever has been acknowledged can still be checked.
+  expect free_bytes(state) >= 512 * state.queue.size()
+  while checker.has_work(state, session.run) { checker.check(edit state, @run, 2_000) }
+  not receipt.counts.is_empty()
+}
+
+// The senders take turns until none of them gets any further.
+fn send_until_stuck(edit state: State, edit senders: [Sender], edit rng: Rng) {
+  var is_moving = true
+  while is_moving {
+    is_moving = false
+    for edit sender in senders {
+      if sender.send(edit state, rng.between(50, 500)) { is_moving = true }
+    }
+  }
+}
+
+// A write begins at every tenth moment, and ends when `overlap` more have begun.
+fn writes(count: Size, from: Int = 0, overlap: Size = 0) -> List<Text> {
+  var lines = List<Text>()
+  for i in 0..count + overlap {
+    if i < count { lines.push("WRITE {from + 10 * i} {i} {i % 100}") }
+    if i >= overlap { lines.push("WROTE {from + 10 * i + 1} {i - overlap}") }
+  }
+
+  lines
+}
+
+// The ways in which a run can go on for longer than there's memory.
+type Traffic = alone | side_by_side | one_is_silent | one_is_far_ahead | hung_write | stopped_clock
+
+fn endless_run(edit state: State, run: Name, traffic: Traffic) -> List<Sender> {
+  count = memory_limit / 140
+  (cy, dee): (List<Text>, List<Text>) = match traffic {
+    :alone => (writes(count), ["END"])
+    :side_by_side => (writes(count, overlap: 2), writes(count, from: 5, overlap: 2))
+    :one_is_silent => (writes(count), [])
+    :one_is_far_ahead => (writes(count), writes(1, from: 1 << 60))
+    :hung_write => (writes(count), ["WRITE 0 0 0", "READ 0 1 0", "SAW 0 1 dee:0", "TICK {1 << 60}"])
+    :stopped_clock =>
+      (List.filled_by(count, i => i).flat_map(i => ["WRITE 0 {i} 0", "WROTE 0 {i}"]), ["END"])
+  }
+
+  state.create_run(run, ["cy", "dee"])
+  [Sender(run, "dee", dee), Sender(run, "cy", cy)]
+}
+
+test "clients that were cut off catch up, whatever other runs have sent" {
+  set_time_limit(120s)
+  (traffic, backlog) = (each(Traffic.all), each(5, 5_000))
+  var rng = random.new(u64(Int(traffic) + backlog)), state = State {}
+  state.create_run("t", ["ann", "bob", "bea"])
+  var senders: List<Sender> = [Sender("t", "ann", writes(backlog, from: 1_000) + ["END"])]
+  send_until_stuck(edit state, edit senders, edit rng)
+  senders.append(endless_run(edit state, "u", traffic))
+  senders.append(endless_run(edit state, "v", Traffic.all[rng.below(Traffic.all.size)]))
+  send_until_stuck(edit state, edit senders, edit rng)
+  expect senders.count(it => it.run != "t" and not it.unsent.is_empty()) >= 2
+
+  // Their writes come before the backlog's, and one of them is back well before the other.
+  names: List<Name> = ["bob", "bea"]
+  for name in names {
+    senders.push(Sender("t", name, writes(100, overlap: rng.below(3))[..100] + ["END"]))
+    send_until_stuck(edit state, edit senders, edit rng)
+    expect senders.last()?.unsent.size == 0
+  }
+
+  expect checker.has_checked_through(state, state.run("t").id, 1_040)
+}
