@@ -1,11 +1,10 @@
 # Notes
 
 ## Open questions
-- **Is `ERR too_late` the right answer to an `ADD` that reaches back to a read that has been
-  judged?** The ticket puts no limit on the time. But the newcomer wouldn't be past that read's end
-  (rule 4), and could report a write that explains or convicts it (rules 1, 2 and 5). So just those
-  times are refused, and which they are depends on how far checking has got. Taking them would mean
-  withdrawing verdicts that engineers have been sent.
+- **What should happen to a client that has more to catch up on than fits in memory?** Rules 11 and
+  12 clash there, and rule 12 is kept. Once the client has had its part of the reserve, it gets
+  `ERR down` until checking or a `DROP` frees more. Its `TICK` and `END` are still taken. Taking
+  everything would mean keeping backlogs on disk.
 
 ## Rules that must always hold
 1. Storage that works is never accused. Reading a write that timed out is never a violation in
@@ -25,6 +24,9 @@
    arrived.
 9. A pull or an `ADD` that was acknowledged survives a crash.
 10. A run never loses a client, and `ADD` changes none that it already has.
+11. The reports that a run's backlog is waiting for are never shut out by that backlog, or by another
+    run's reports.
+12. A full collector can still check all that it has acknowledged.
 
 ## Other rules
 - A tag that an earlier run left on a block is mistaken for this run's, so blank the blocks first.
@@ -47,18 +49,21 @@
   collector accepted earlier.
 - A client that reconnects after `DROP` and `CREATE` joins the new run, and is told `OK 0`. If it
   resends its old reports, they're taken.
-- A backlog is held in memory. While one client is cut off, the others eventually get `ERR down`,
-  and have to keep their reports until it's back or abandoned.
+- A backlog is held in memory. While one client is cut off, the others eventually get `ERR down`, in
+  every run, and have to keep their reports until it's back or abandoned.
 - Anyone who can reach the port may do anything.
 - A refused report changes nothing, and those before it are kept. After `ERR down`, some reports
   that got no reply may have been saved, and joining again says how many.
 - There can be 10,000 runs, 1,000 clients in a run and 10,000 open operations for each client. A
   line can have 64 KiB. A connection that's silent for five minutes is closed, unless it's watching,
   and so is one that takes over 30 seconds to finish a line.
-- Reports get `ERR down` when the memory that's left is needed to check those already taken. A
-  client that its run is waiting for is refused last. Checking, watching, `ABANDON` and `DROP` go on.
-  If checking runs out of memory even so, that run pauses until another is dropped, or the collector
-  is restarted with more.
+- Reports get `ERR down` when the memory that's left is needed to check those already taken, or is
+  the reserve for catching up. Checking, watching, `ABANDON` and `DROP` go on. If checking runs out
+  of memory even so, that run pauses until another is dropped, or the collector is restarted with
+  more.
+- A client may use the reserve until it's past the backlog that its run had when it began to. The
+  more it takes, the more it has to leave for other runs, and for its own run's other clients that
+  are behind. What it took is forgotten once the reserve is whole again.
 - A violation is on the block that its accused read was of, even if the value belongs in another.
 - A write that was never reported is old for a pull, or not, by the `unjudged` reads that saw it.
 - A pull can be moved even when its run has 1,000. A 1,001st at another pull's time gets

@@ -72,12 +72,6 @@ pub fn waiting_for(state: State, run: RunId) -> OperationId? {
   awaited_write(state, run, try next_in_queue(state, run))
 }
 
-// Whether the run's checking can't get far without more reports from this client.
-pub fn is_held_up_by(state: State, run: RunId, name: Name) -> Bool {
-  waiting_for(state, run)?.client == name
-    or state.clients.get((run, name))?.time == horizon(state, run)
-}
-
 // Checks at most `limit` operations, since other changes have to wait meanwhile.
 pub fn check(edit state: State, name: Name, limit: Size) {
   claim only_checks(old state, state)

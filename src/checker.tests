@@ -165,17 +165,6 @@ test "another run's writes neither convict a read nor hide the write that does" 
   expect verdicts(edit state) == ["vanished: ann:2 ann:3"]
 }
 
-test "a run is held up by the clients that are furthest behind, and by an awaited write's" {
-  var state = new_run(["ann", "bob", "cy", "di"])
-  report(edit state, "ann", "WRITE 1 1 0, TICK 9")
-  report(edit state, "bob", "READ 2 1 0, SAW 3 1 ann:1, TICK 8")
-  report(edit state, "cy", "TICK 5")
-  report(edit state, "di", "TICK 5")
-  run = state.run("t").id
-  names: List<Name> = ["ann", "bob", "cy", "di"]
-  expect names.filter(name => is_held_up_by(state, run, name)) == ["ann", "cy", "di"]
-}
-
 test "the end of the last judged read is kept whatever it saw, until the run is dropped" {
   var state = new_run(["ann"])
   report(edit state, "ann", "WRITE 1 1 0, WROTE 2 1, READ 3 2 0, TIMEOUT 4 2, TICK 5")

@@ -3,7 +3,7 @@
 import ./history { Kind, Name, Operation, OperationId, OperationNumber, Outcome, Started, Time }
 import ./protocol { Answer, Report }
 import ./rejection { Rejection }
-import ./room { Memory }
+import ./room { Memory, Room }
 import ./state { RunId, State }
 import ./timing
 import ./validity { is_valid }
@@ -54,16 +54,12 @@ pub fn record_lines(
   claim saved_reports(state, session) == saved_reports(old state, session) + result.counts.size
   claim every i, count in result.counts { count == saved_reports(old state, session) + i + 1 }
 
-  var counts = List<Size>()
+  var counts = List<Size>(), space = Room(memory, session)
   for done, line in lines {
     invariant only_records(old state, state) and counts.size == done
     invariant saved_reports(state, session) == saved_reports(old state, session) + done
 
-    if not room.has_room_for_report(state, session, memory) {
-      return Receipt { counts, refusal: Rejection.down }
-    }
-
-    count = record(edit state, session, protocol.parse_report(line)) catch reason {
+    count = record_if_room(edit state, session, edit space, line) catch reason {
       return Receipt { counts, refusal: reason }
     }
 
@@ -71,6 +67,14 @@ pub fn record_lines(
   }
 
   Receipt { counts, refusal: none }
+}
+
+fn record_if_room(edit state: State, session: Session, edit space: Room, line: [u8]) -> Size {
+  report = protocol.parse_report(line)
+  source = space.find(state, report) else fail Rejection.down
+  count = record(edit state, session, report)
+  space.use(edit state, source)
+  count
 }
 
 // Returns how many of the client's reports there now are. A refused one changes nothing.

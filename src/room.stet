@@ -1,9 +1,11 @@
 // Checking an operation takes more memory than its report did. So reports are refused while there's
-// still room to check all those that have been acknowledged.
+// still room to check all those that have been acknowledged, and a reserve besides. The reserve is
+// lent to clients that a backlog is waiting for, a part to each, so that none shuts another out.
 import server/config
-import ./checker
+import ./history { Time }
+import ./protocol { Report }
 import ./reports { Session }
-import ./state { State }
+import ./state { Loan, RunId, State }
 
 // By measurement, this covers any write, and a typical violation with names of up to 40 characters.
 const bytes_per_check = 512
@@ -11,8 +13,14 @@ const bytes_per_check = 512
 // This covers a write's rows with the longest names.
 const bytes_per_row = 256
 
-// Clients that are ahead stop this much sooner, so that one that was cut off can catch up.
+const bytes_per_report = 2 * bytes_per_row + bytes_per_check
+
+// The reserve has this much for each operation in a backlog, and some more for all runs to share.
 const bytes_to_catch_up = 128
+const shared_bytes = 2 << 20
+
+// For each report that a client is lent room for, it has to leave this much for each rival.
+const bytes_for_rival = 256
 
 // How many more bytes the collector could hold, at a moment when it had this many rows.
 pub data Memory { free: Size, rows: Size }
@@ -34,14 +42,72 @@ fn count_rows(state: State) -> Size {
     + state.violations.size()
 }
 
-// Other changes may have been made since the memory was measured.
-fn Memory.free_in(self, state: State) -> Int {
-  @free - max(0, count_rows(state) - @rows) * bytes_per_row
+// What's free, apart from what it will take to check the backlogs. Other changes may have been made
+// since the memory was measured.
+fn Memory.spare(self, state: State) -> Int {
+  @free - max(0, count_rows(state) - @rows) * bytes_per_row - state.queue.size() * bytes_per_check
 }
 
-pub fn has_room_for_report(state: State, session: Session, memory: Memory) -> Bool {
-  (free, backlog) = (memory.free_in(state), state.queue.size())
-  free > backlog * (bytes_per_check + bytes_to_catch_up)
-    or (checker.is_held_up_by(state, session.run, session.client)
-      and free > backlog * bytes_per_check)
+// Finds room for a batch of one client's reports.
+pub type Room { memory: Memory, session: Session, peers: Peers? = none }
+
+// The run's other clients: how many are behind, and how many reports they have on loan.
+data Peers { behind: Size, on_loan: Size }
+
+// Where the room for a report comes from.
+pub type Source = not_needed | plenty | reserve(Loan)
+
+pub fn Room.new(memory: Memory, session: Session) -> Room { Room { memory, session } }
+
+// Returns none if the report has to be refused.
+pub fn Room.find(edit self, state: State, report: Report) -> Source? {
+  spare = @memory.spare(state) - bytes_per_report
+  if spare >= shared_bytes + state.queue.size() * bytes_to_catch_up { return :plenty }
+  if report is :tick(_) | :end { return :not_needed }
+
+  Session { run, client, .. } = @session
+  loan = state.loans.get((run, client)) else Loan { until: try end_of_backlog(state, run) }
+  if (try state.clients.get((run, client))).time > loan.until { return none }
+
+  peers = @peers else survey_peers(state, @session, loan.until)
+  @peers = peers
+  if spare < bytes_to_leave(state, run, loan, peers) { return none }
+  :reserve(Loan { ..loan, reports: loan.reports + 1 })
+}
+
+// Call this once the report has been recorded.
+pub fn Room.use(self, edit state: State, source: Source) {
+  claim identical(state, State { ..old state, loans: state.loans })
+
+  match source {
+    :not_needed => {}
+    :plenty => if state.loans.size() > 0 { state.loans.clear() }  // The reserve is whole again.
+    :reserve(loan) => state.loans.put((@session.run, @session.client), loan)
+  }
+}
+
+// Each peer that's behind is one rival, and all other runs together are another. They needn't be
+// left more than their part of the reserve.
+fn bytes_to_leave(state: State, run: RunId, loan: Loan, peers: Peers) -> Int {
+  other_backlogs = state.queue.size() - state.queue.count_under(run)
+  for_other_runs = min(
+    (loan.reports + peers.on_loan) * bytes_for_rival,
+    shared_bytes + other_backlogs * bytes_to_catch_up,
+  )
+  for_other_runs + loan.reports * peers.behind * bytes_for_rival
+}
+
+fn end_of_backlog(state: State, run: RunId) -> Time? {
+  (try state.queue.all().under(run).reversed().limit(1).keys().pop()).1
+}
+
+fn survey_peers(state: State, session: Session, until: Time) -> Peers {
+  var peers = Peers { behind: 0, on_loan: 0 }
+  for row in state.clients.all().under(session.run) {
+    if row.key().1 == session.client { continue }
+    if row.value().status is :reporting and row.value().time < until { peers.behind += 1 }
+    peers.on_loan += state.loans.get(row.key())?.reports else 0
+  }
+
+  peers
 }

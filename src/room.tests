@@ -2,6 +2,7 @@
 import random { Rng }
 import ./checker
 import ./connections { Counter }
+import ./helpers { check_all, new_run, report }
 import ./history { Name }
 import ./reports
 
@@ -94,4 +95,58 @@ test "clients that were cut off catch up, whatever other runs have sent" {
   }
 
   expect checker.has_checked_through(state, state.run("t").id, 1_040)
+}
+
+test "runs that wait for nobody leave the reserve alone, however many they are" {
+  var rng = random.new(1), state = State {}
+  for i in 0..20 {
+    state.create_run("u{i}", ["cy"])
+    var senders: List<Sender> = [Sender("u{i}", "cy", writes(5_000))]
+    send_until_stuck(edit state, edit senders, edit rng)
+  }
+
+  expect free_bytes(state) > shared_bytes - 20 * bytes_per_report
+}
+
+// Sends one batch, at a moment when this many bytes are free.
+fn send_with_free(edit state: State, free: Size, name: Name, lines: Str) -> reports.Receipt {
+  var counter = Counter(state)
+  (session, _) = reports.join(edit state, "t", name, counter.next_number())
+  batch: List<List<u8>> = lines.split(',').map(line => copy line.bytes)
+  reports.record_lines(edit state, session, batch, Memory { free, rows: count_rows(state) })
+}
+
+test "a loan covers the report that passes the backlog, and lasts until the reserve is whole" {
+  var state = new_run(["ann", "bob"])
+  report(edit state, "ann", "WRITE 1 1 0, WROTE 20 1, END")
+  lines = "READ 20 1 0, SAW 20 1 -, READ 90 2 0, SAW 91 2 -"
+  receipt = send_with_free(edit state, shared_bytes, "bob", lines)
+  expect receipt.counts == [1, 2, 3] and receipt.refusal == :down
+  expect state.loans.all().values().map(it => (it.until, it.reports)) == [(20, 3)]
+
+  if each(false, true) {
+    state.drop_run("t")
+  } else {
+    expect send_with_free(edit state, 2 * shared_bytes, "bob", "SAW 91 2 -").counts == [4]
+  }
+
+  expect state.loans.size() == 0
+}
+
+test "a report that's refused for another reason takes no loan" {
+  var state = new_run(["ann", "bob"])
+  report(edit state, "ann", "WRITE 1 1 0, WROTE 20 1, END")
+  expect send_with_free(edit state, shared_bytes, "bob", "WROTE 5 1").refusal == :not_open
+  expect state.loans.size() == 0
+}
+
+test "rows that were added after the memory was measured count against it" {
+  var state = new_run(["ann", "bob"])
+  memory = Memory { free: shared_bytes + 100_000, rows: 0 }
+  (session, _) = reports.join(edit state, "t", "bob", 1)
+  report(edit state, "ann", "{writes(500).join(",")}, END")
+  report(edit state, "bob", "TICK 9000")
+  check_all(edit state)
+  var room = Room(memory, session)
+  expect room.find(state, :start(9_000, 1, :read, 0)) is none
 }

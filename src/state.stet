@@ -24,6 +24,10 @@ pub data Run {
   reads_unjudged: Size = 0,  // They fit, if an abandoned client made a write that it didn't report.
 }
 
+// Lets a client catch up when memory is short, as far as its run's backlog went when it began to.
+// Without that limit it would go on for ever, since its own reports add to the backlog.
+pub data Loan { until: Time, reports: Size = 0 }
+
 // Stands for a run and a block in the index, since a proof can't follow a range of keys that have
 // three parts. A run's blocks all have different places. Another run very seldom shares one.
 pub type Place = Int
@@ -57,6 +61,8 @@ pub data State {
   judged_through: store.Table<RunId, Time> = store.Table(),
   // When engineers pulled cables. The checker never reads these.
   pulls: store.Table<(RunId, Name), Time> = store.Table(),
+  // What clients have been lent since the reserve of memory was last whole.
+  loans: store.Table<(RunId, Name), Loan> = store.Table(),
   // The runs that have been dropped, and still have rows to be removed.
   dropped: store.Table<RunId, Name> = store.Table(),
 }
@@ -256,6 +262,7 @@ pub fn State.drop_run(edit self, name: Name) {
   @runs.remove(name)
   _ = @clients.remove_range(:under(id))
   _ = @pulls.remove_range(:under(id))
+  _ = @loans.remove_range(:under(id))
   @dropped.insert(id, name)
 }
 
