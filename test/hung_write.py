@@ -1,0 +1,27 @@
+#!/usr/bin/env python3
+"""Fills the built collector's memory while a run waits for a write's outcome, and expects it to take
+that outcome."""
+import sys
+
+sys.dont_write_bytecode = True
+from collector import Client, ask, await_progress, await_reply, collector_with, do, report
+from collector import send_until_stuck, stream
+
+
+def a_hung_write_can_be_given_its_outcome(outcome):
+    do("CREATE t ann")
+    assert report("t", "ann", ["WRITE 1 0 5000", "READ 2 1 5000", "SAW 3 1 ann:0"]) == 3
+    ann = Client("t", "ann", stream(first=2))
+    send_until_stuck(ann)
+    assert ask("STATUS t")[1] == "RUNNING checked=0 violations=0 waiting_for=ann:0"
+
+    if outcome != "END":
+        assert report("t", "ann", [f"{outcome} {ann.last_taken.split()[1]} 0"]) == 1
+        await_progress(ann, max(400_000, ann.taken + 2000))
+    assert report("t", "ann", ["END"]) == 1
+    await_reply("STATUS t", "DONE checked=1 violations=0")
+
+
+for outcome in ["TIMEOUT", "WROTE", "END"]:
+    with collector_with("128M"):
+        a_hung_write_can_be_given_its_outcome(outcome)
