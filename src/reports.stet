@@ -1,5 +1,6 @@
 // Records what clients report. Whether a report is accepted depends only on that client's earlier
 // reports, and never on another client's.
+import ./checker
 import ./history { Kind, Name, Operation, OperationId, OperationNumber, Outcome, Started, Time }
 import ./protocol { Answer, Report }
 import ./rejection { Rejection }
@@ -54,12 +55,17 @@ pub fn record_lines(
   claim saved_reports(state, session) == saved_reports(old state, session) + result.counts.size
   claim every i, count in result.counts { count == saved_reports(old state, session) + i + 1 }
 
-  var counts = List<Size>(), space = Room(memory, session)
+  var counts = List<Size>(), space = Room(memory)
   for done, line in lines {
     invariant only_records(old state, state) and counts.size == done
     invariant saved_reports(state, session) == saved_reports(old state, session) + done
 
-    count = record_if_room(edit state, session, edit space, line) catch reason {
+    count = record_if_room(
+      edit state,
+      session,
+      edit space,
+      protocol.parse_report(line),
+    ) catch reason {
       return Receipt { counts, refusal: reason }
     }
 
@@ -69,11 +75,15 @@ pub fn record_lines(
   Receipt { counts, refusal: none }
 }
 
-fn record_if_room(edit state: State, session: Session, edit space: Room, line: [u8]) -> Size {
-  report = protocol.parse_report(line)
-  source = space.find(state, report) else fail Rejection.down
+fn record_if_room(edit state: State, session: Session, edit space: Room, report: Report) -> Size {
+  // However full the collector is, these are refused only if they would be at any other time.
+  claim if report is :end or is_awaited_outcome(old state, session, report) {
+    succeeds == is_acceptable(old state, session, report)
+  }
+
+  source = space.find(state, session, report) else fail Rejection.down
   count = record(edit state, session, report)
-  space.use(edit state, source)
+  room.use(edit state, session, source)
   count
 }
 
@@ -193,6 +203,12 @@ fn time_out_open_operations(edit state: State, run: RunId, client: Name, time: T
 
 spec fn saved_reports(state: State, session: Session) -> Int {
   state.clients.row((session.run, session.client))?.reports else 0
+}
+
+// Whether it's any outcome of the write that the run's summary names as `waiting_for`.
+spec fn is_awaited_outcome(state: State, session: Session, report: Report) -> Bool {
+  report is :finish(_, number, _)
+    and checker.waiting_for(state, session.run) == OperationId { client: session.client, number }
 }
 
 // This reads only the rows of the client that sent the report.

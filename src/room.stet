@@ -49,7 +49,7 @@ fn Memory.spare(self, state: State) -> Int {
 }
 
 // Finds room for a batch of one client's reports.
-pub type Room { memory: Memory, session: Session, peers: Peers? = none }
+pub type Room { memory: Memory, peers: Peers? = none }
 
 // The run's other clients: how many are behind, and how many reports they have on loan.
 data Peers { behind: Size, on_loan: Size }
@@ -57,32 +57,32 @@ data Peers { behind: Size, on_loan: Size }
 // Where the room for a report comes from.
 pub type Source = not_needed | plenty | reserve(Loan)
 
-pub fn Room.new(memory: Memory, session: Session) -> Room { Room { memory, session } }
+pub fn Room.new(memory: Memory) -> Room { Room { memory } }
 
 // Returns none if the report has to be refused.
-pub fn Room.find(edit self, state: State, report: Report) -> Source? {
+pub fn Room.find(edit self, state: State, session: Session, report: Report) -> Source? {
   spare = @memory.spare(state) - bytes_per_report
   if spare >= shared_bytes + state.queue.size() * bytes_to_catch_up { return :plenty }
   if report is :tick(_) | :end { return :not_needed }
 
-  Session { run, client, .. } = @session
+  Session { run, client, .. } = session
   loan = state.loans.get((run, client)) else Loan { until: try end_of_backlog(state, run) }
   if (try state.clients.get((run, client))).time > loan.until { return none }
 
-  peers = @peers else survey_peers(state, @session, loan.until)
+  peers = @peers else survey_peers(state, session, loan.until)
   @peers = peers
   if spare < bytes_to_leave(state, run, loan, peers) { return none }
   :reserve(Loan { ..loan, reports: loan.reports + 1 })
 }
 
 // Call this once the report has been recorded.
-pub fn Room.use(self, edit state: State, source: Source) {
+pub fn use(edit state: State, session: Session, source: Source) {
   claim identical(state, State { ..old state, loans: state.loans })
 
   match source {
     :not_needed => {}
     :plenty => if state.loans.size() > 0 { state.loans.clear() }  // The reserve is whole again.
-    :reserve(loan) => state.loans.put((@session.run, @session.client), loan)
+    :reserve(loan) => state.loans.put((session.run, session.client), loan)
   }
 }
 

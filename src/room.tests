@@ -147,6 +147,6 @@ test "rows that were added after the memory was measured count against it" {
   report(edit state, "ann", "{writes(500).join(",")}, END")
   report(edit state, "bob", "TICK 9000")
   check_all(edit state)
-  var room = Room(memory, session)
-  expect room.find(state, :start(9_000, 1, :read, 0)) is none
+  var room = Room(memory)
+  expect room.find(state, session, :start(9_000, 1, :read, 0)) is none
 }
