@@ -2,13 +2,17 @@
 // still room to check all those that have been acknowledged, and a reserve besides. The reserve is
 // lent to clients that a backlog is waiting for, a part to each, so that none shuts another out.
 import server/config
-import ./history { Time }
+import ./checker
+import ./history { OperationId, Time }
 import ./protocol { Report }
 import ./reports { Session }
 import ./state { Loan, RunId, State }
 
 // By measurement, this covers any write, and a typical violation with names of up to 40 characters.
 const bytes_per_check = 512
+
+// An open write takes up to this much more once it has timed out, which is never refused.
+const bytes_per_open = 128
 
 // This covers a write's rows with the longest names.
 const bytes_per_row = 256
@@ -34,6 +38,9 @@ pub fn measure(state: State) -> Memory {
   Memory { free, rows: count_rows(state) }
 }
 
+// Whether the store may soon refuse any change that isn't marked as one that has to work.
+pub fn Memory.is_full(self) -> Bool { @free == 0 }
+
 fn count_rows(state: State) -> Size {
   state.open.size()
     + state.writes.size()
@@ -42,10 +49,11 @@ fn count_rows(state: State) -> Size {
     + state.violations.size()
 }
 
-// What's free, apart from what it will take to check the backlogs. Other changes may have been made
-// since the memory was measured.
+// What's free, apart from what has been promised to operations that were acknowledged. Other
+// changes may have been made since the memory was measured.
 fn Memory.spare(self, state: State) -> Int {
-  @free - max(0, count_rows(state) - @rows) * bytes_per_row - state.queue.size() * bytes_per_check
+  free = @free - max(0, count_rows(state) - @rows) * bytes_per_row
+  free - state.queue.size() * bytes_per_check - state.open.size() * bytes_per_open
 }
 
 // Finds room for a batch of one client's reports.
@@ -63,7 +71,7 @@ pub fn Room.new(memory: Memory) -> Room { Room { memory } }
 pub fn Room.find(edit self, state: State, session: Session, report: Report) -> Source? {
   spare = @memory.spare(state) - bytes_per_report
   if spare >= shared_bytes + state.queue.size() * bytes_to_catch_up { return :plenty }
-  if report is :tick(_) | :end { return :not_needed }
+  if is_always_taken(state, session, report) { return :not_needed }
 
   Session { run, client, .. } = session
   loan = state.loans.get((run, client)) else Loan { until: try end_of_backlog(state, run) }
@@ -73,6 +81,17 @@ pub fn Room.find(edit self, state: State, session: Session, report: Report) -> S
   @peers = peers
   if spare < bytes_to_leave(state, run, loan, peers) { return none }
   :reserve(Loan { ..loan, reports: loan.reports + 1 })
+}
+
+// These let checking go on, and add nothing to a backlog. The exception is a write that a read is
+// waiting for, and checking that read makes room for it.
+fn is_always_taken(state: State, session: Session, report: Report) -> Bool {
+  match report {
+    :tick(_) | :end | :finish(_, _, :timed_out | :failed) => true
+    :finish(_, number, :wrote | :saw(_)) => checker.waiting_for(state, session.run)
+      == OperationId { client: session.client, number }
+    :start(_, _, _, _) => false
+  }
 }
 
 // Call this once the report has been recorded.

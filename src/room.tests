@@ -150,3 +150,20 @@ test "rows that were added after the memory was measured count against it" {
   var room = Room(memory)
   expect room.find(state, session, :start(9_000, 1, :read, 0)) is none
 }
+
+test "with no memory at all, a client can still end, and settle the writes that it has open" {
+  var state = new_run(["ann"])
+  report(edit state, "ann", "WRITE 1 1 0, WRITE 1 2 1, READ 2 3 0, SAW 3 3 ann:1, TICK 4")
+  line =
+    each("WROTE 4 1", "TIMEOUT 4 1", "FAILED 4 1", "TIMEOUT 4 2", "FAILED 4 2", "TICK 5", "END")
+  receipt = send_with_free(edit state, 0, "ann", "{line},WRITE 5 4 0")
+  expect receipt.counts == [6] and receipt.refusal == :down
+}
+
+test "with no memory at all, an outcome that would add to the backlog has to be the awaited one" {
+  var state = new_run(["ann", "bob"])
+  report(edit state, "ann", "WRITE 1 1 0, WRITE 1 2 1, READ 2 3 0, SAW 3 3 ann:1, READ 4 4 0")
+  report(edit state, "bob", "WRITE 1 1 2, TICK 4")
+  (name, line): (Name, Str) = each(("ann", "WROTE 4 2"), ("ann", "SAW 4 4 -"), ("bob", "WROTE 4 1"))
+  expect send_with_free(edit state, 0, name, line).refusal == :down
+}

@@ -111,10 +111,11 @@ fn collect_reports(edit connection: listener.Connection, number: Size, run: Name
     connection.mark_idle()
     lines = read_batch(edit connection)
     memory = room.measure(database.state())
-    receipt = database.change(
-      rules.no_caller(),
-      (state, _) => reports.record_lines(edit state, session, lines, memory),
-    )
+    receipt = database.change(rules.no_caller(), (state, tx) => {
+      if memory.is_full() { tx.allow_when_full() }  // Any that needs room is refused below.
+      reports.record_lines(edit state, session, lines, memory)
+    })
+
     connection.send(receipt.counts.map(count => "OK {count}\n").join(""))
     if receipt.refusal is some(reason) { fail reason }
   }
