@@ -2,6 +2,7 @@
 import itertools
 import math
 import os
+import shutil
 import socket
 import subprocess
 import tempfile
@@ -13,8 +14,10 @@ PATIENCE = 60  # seconds
 
 
 @contextmanager
-def collector_with(memory):
+def collector_with(memory, archive=None):
     with tempfile.TemporaryDirectory(dir=".") as folder:
+        if archive:
+            shutil.unpack_archive(archive, folder)
         command = [os.environ["PROGRAM"], "--listen", "%s:%d" % ADDRESS, "--data", folder]
         environment = {**os.environ, "STET_MEMORY": memory}
         collector = subprocess.Popen(command, env=environment, stdout=subprocess.PIPE, text=True)

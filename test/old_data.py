@@ -1,0 +1,46 @@
+#!/usr/bin/env python3
+"""Starts the built collector on data that earlier builds saved. Each archive in saved_by/ is named
+for its build's commit, and has the run that `begin_run` makes."""
+import sys
+from pathlib import Path
+
+sys.dont_write_bytecode = True
+from collector import ask, await_reply, collector_with, do, report
+
+ARCHIVES = Path(__file__).parent / "saved_by"
+SUMMARY = "DONE checked=0 violations=0 unjudged=1"
+
+
+def begin_run():
+    do("CREATE t ann bob")
+    assert report("t", "ann", ["READ 10 1 7", "SAW 20 1 bob:1", "END"]) == 3
+    do("ABANDON t bob")
+    await_reply("STATUS t", SUMMARY)
+
+
+def the_loss_is_caught():
+    do("PULL t p1 100")
+    assert ask("PULLS t")[2] == "p1 time=100 damaged=0 survived=0 unknown=0 unread=1"
+    assert ask("UNREAD t p1") == ["OK 1", "7"]
+    do("ADD t cy 200")
+    assert report("t", "cy", ["READ 200 1 7", "SAW 210 1 -", "END"]) == 3
+    assert ask("WATCH t")[1].startswith("VIOLATION 1 vanished operations=3 cy:1 ")
+
+
+def the_run_is_too_old():
+    do("PULL t p1 100")
+    for command in ["PULLS t", "UNREAD t p1", "ADD t cy 200"]:
+        reply = ask(command)
+        assert reply[0].startswith("ERR too_old "), f"{command}: {reply}"
+    assert ask("STATUS t")[:2] == ["OK 3", SUMMARY]
+    assert ask("WATCH t") == ["OK", SUMMARY]
+    assert ask("LOSSES t") == ["OK 0"]
+    do("DROP t")
+
+
+with collector_with("64M", ARCHIVES / "3e80767.tar.gz"):
+    the_loss_is_caught()
+with collector_with("64M", ARCHIVES / "cff57a4.tar.gz"):
+    the_run_is_too_old()
+    begin_run()
+    the_loss_is_caught()
