@@ -9,6 +9,7 @@ pub table Rejection | message: Str {
   client_exists     | "the run already has a client with that name"
   too_many_clients  | "the run has 1000 clients already"
   too_late          | "the run's reads may have been judged as far as that time"
+  too_old           | "an early build checked the run, and didn't save what its unjudged reads saw"
   replaced          | "this client has joined on a newer connection"
   ended             | "this client's reports have ended"
   abandoned         | "this client has been abandoned"
