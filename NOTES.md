@@ -5,6 +5,10 @@
   12 clash there, and rule 12 is kept. Once the client has had its part of the reserve, it gets
   `ERR down` until checking or a `DROP` frees more. Its `TICK` and `END` are still taken. Taking
   everything would mean keeping backlogs on disk.
+- **Should more of the runs that are already saved be `too_old`?** A run that had `unjudged` reads
+  both before d6c1f41 and under a later build without `too_old` looks like one whose reads saw the
+  same write several times. Refusing it would refuse those too, so it answers as before, and rules 2
+  and 7 may not hold for the earlier reads.
 
 ## Rules that must always hold
 1. Storage that works is never accused. Reading a write that timed out is never a violation in
@@ -77,5 +81,6 @@
   way. When the collector is full, it gets `ERR down`, as `CREATE` does.
 - Builds without `ADD` didn't save where a run's last judged read ended. If such a run has judged
   any, then until it judges another, `ADD` takes that to be the latest moment that it can have been.
+- `ERR too_old` comes before any other reason to refuse `ADD` or `UNREAD`, and is for good.
 - A pull at or after a newcomer's time is pending again until the newcomer is past it. Writes that
   were checked before the `ADD` stay checked.

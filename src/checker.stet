@@ -88,6 +88,7 @@ pub fn check(edit state: State, name: Name, limit: Size) {
 
   var run = state.run(name), comparisons = 0
   spec id = run.id
+  run.has_forgotten_reads = state.is_too_old(run)
   reported_until = horizon(state, run.id)
   for done in 0..limit {
     invariant if done == 0 {

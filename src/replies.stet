@@ -54,7 +54,7 @@ pub fn list_losses(state: State, name: Name) -> Text {
 }
 
 pub fn list_pulls(state: State, name: Name) -> Text {
-  run = state.run(name)
+  run = state.run_in_full(name)
   timeline = pulls.in_order(state, run.id)
   findings = census.findings_of(state, run.id)
   blocks = findings.chunks_by(finding => finding.block)
@@ -75,7 +75,7 @@ pub fn list_pulls(state: State, name: Name) -> Text {
 }
 
 pub fn list_unread(state: State, run_name: Name, name: Name) -> Text {
-  run = state.run(run_name).id
+  run = state.run_in_full(run_name).id
   timeline = pulls.in_order(state, run)
   at = timeline.find_where(pull => pull.name == name) else fail Rejection.no_pull
   if not checker.has_checked_through(state, run, timeline[at].time) { fail Rejection.pending }

@@ -22,6 +22,7 @@ pub data Run {
   id: RunId,
   reads_checked: Size = 0,
   reads_unjudged: Size = 0,  // They fit, if an abandoned client made a write that it didn't report.
+  has_forgotten_reads: Bool = false,  // Once it's known. Ask `is_too_old`.
 }
 
 // Lets a client catch up when memory is short, as far as its run's backlog went when it began to.
@@ -34,11 +35,12 @@ pub type Place = Int
 
 pub fn place(run: RunId, block: Block) -> Place { block - Int(run).floor_mod(1 << 20) * (1 << 42) }
 
-pub data LandedIndexes { held_until: store.Index<(Place, Int)> }
+pub data LandedIndexes { held_until: store.Index<(Place, Int)>, unreported: store.Index<RunId> }
 
 pub LandedIndexes is store.Indexes<(RunId, OperationId), Landed> {
   fn add_keys(edit self, key: (RunId, OperationId), row: Landed) {
     @held_until.add((place(key.0, row.write.block), row.held_until()))
+    if row.write.outcome is :write_unreported { @unreported.add(key.0) }
   }
 }
 
@@ -193,6 +195,20 @@ pub fn State.create_run(edit self, name: Name, clients: [Name]) {
 
 pub fn State.run(self, name: Name) -> Run { @runs.get(name) else fail Rejection.no_run }
 
+// Whether an early build counted unjudged reads without saving what they saw. Since then, each has
+// left its write in `landed`. One of those would hide the gap, so the checker saves this first.
+pub fn State.is_too_old(self, run: Run) -> Bool {
+  run.has_forgotten_reads
+    or (run.reads_unjudged > 0 and @landed.count_by(it => it.unreported, run.id) == 0)
+}
+
+// Returns the run, for a job that needs to know all that its reads have shown.
+pub fn State.run_in_full(self, name: Name) -> Run {
+  run = @run(name)
+  if @is_too_old(run) { fail Rejection.too_old }
+  run
+}
+
 // Adds a client whose reports begin at `time`. A verdict is never changed, so that has to be after
 // every read that has been judged.
 pub fn State.add_client(edit self, run_name: Name, name: Name, time: Time) {
@@ -213,12 +229,13 @@ pub fn State.add_client(edit self, run_name: Name, name: Name, time: Time) {
   // Nothing else gets it refused.
   claim if (old @runs).row(run_name) is some(run) {
     succeeds
-      == ((old @clients).row((run.id, name)) is none
+      == (not (old self).is_too_old(run)
+        and (old @clients).row((run.id, name)) is none
         and (old @clients).count_in(:under(run.id)) < 1_000
         and not (checker.judged_through(old self, run) is some(end) and time <= end))
   }
 
-  run = @run(run_name)
+  run = @run_in_full(run_name)
   if @clients.has((run.id, name)) { fail Rejection.client_exists }
   if @clients.count_under(run.id) >= max_clients_per_run { fail Rejection.too_many_clients }
   if checker.judged_through(self, run) is some(judged) {
