@@ -35,6 +35,11 @@ pub type Place = Int
 
 pub fn place(run: RunId, block: Block) -> Place { block - Int(run).floor_mod(1 << 20) * (1 << 42) }
 
+// A search walks through one place, so no other run or block can slow it down.
+pub proof fn no_place_is_shared(one: (RunId, Block), other: (RunId, Block)) {
+  claim if place(one.0, one.1) == place(other.0, other.1) { one == other }
+}
+
 pub data LandedIndexes { held_until: store.Index<(Place, Int)>, unreported: store.Index<RunId> }
 
 pub LandedIndexes is store.Indexes<(RunId, OperationId), Landed> {
