@@ -1,6 +1,5 @@
 import ./helpers { check_all, new_run, report }
 import ./reports
-import ./state { place }
 
 // Checks what can be checked, and lists each violation's reason and evidence.
 fn verdicts(edit state: State) -> List<Text> {
@@ -152,14 +151,11 @@ test "a slow read is still convicted by a write whose last witness comes after o
 
 test "another run's writes neither convict a read nor hide the write that does" {
   var state = new_run(["ann"])
-  first = state.run("t").id
   report(edit state, "ann", "WRITE 1 1 0, WROTE 2 1, WRITE 6 2 0, WROTE 7 2, END")
   check_all(edit state)
   state.drop_run("t")  // Its rows stay until they're swept.
 
-  state.runs_created = 1 << 20
   state.create_run("t", ["ann"])
-  expect place(state.run("t").id, 0) == place(first, 0)
   report(edit state, "ann", "READ 3 1 0, SAW 3 1 -, WRITE 3 2 0, WROTE 4 2")
   report(edit state, "ann", "READ 5 3 0, READ 9 4 0, SAW 9 4 ann:2, SAW 10 3 -, END")
   expect verdicts(edit state) == ["vanished: ann:2 ann:3"]

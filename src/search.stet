@@ -44,7 +44,7 @@ pub fn find_missed_write(
       rivals.rows_left().get(key) == some(newer)
     }
   } by {
-    walk_has(state.landed, at, since, limit, key)
+    walk_has(state.landed, since, limit, key)
   }
 
   for row in take rivals {
@@ -58,7 +58,6 @@ pub fn find_missed_write(
     }
 
     comparisons += 1
-    if row.key().0 != run { continue }
     if violation.missed_write(read, seen, row.value()) is some(found) { return found }
   }
 
@@ -86,7 +85,7 @@ fn last_chance(
     if newer.held_until() > limit { break }
 
     comparisons += 1
-    if row.key().0 == run and newer.write.block == read.block and newer.held_until() >= read.start {
+    if newer.held_until() >= read.start {
       limit = min(limit, max(newer.landed_by(), newer.held_until()))
     }
   }
@@ -105,7 +104,7 @@ spec fn is_last_chance(state: State, run: RunId, read: Operation, limit: Time) -
   }
 }
 
-// Walks a place's tags in the order of `held_until`. Some of them may be another run's.
+// Walks a place's tags in the order of `held_until`.
 fn held_between(
   table: LandedTable,
   at: Place,
@@ -115,16 +114,9 @@ fn held_between(
   table.all_by(it => it.held_until).after((at, after)).through((at, through))
 }
 
-proof fn walk_has(
-  table: LandedTable,
-  at: Place,
-  after: Int,
-  through: Int,
-  key: (RunId, OperationId),
-) {
-  claim if table.row(key) is some(row)
-      and place(key.0, row.write.block) == at
-      and after < row.held_until() <= through {
-    held_between(table, at, after, through).rows_left().get(key) == some(row)
+proof fn walk_has(table: LandedTable, after: Int, through: Int, key: (RunId, OperationId)) {
+  claim if table.row(key) is some(row) and after < row.held_until() <= through {
+    held_between(table, place(key.0, row.write.block), after, through).rows_left().get(key)
+      == some(row)
   }
 }

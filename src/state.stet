@@ -30,10 +30,10 @@ pub data Run {
 pub data Loan { until: Time, reports: Size = 0 }
 
 // Stands for a run and a block in the index, since a proof can't follow a range of keys that have
-// three parts. A run's blocks all have different places. Another run very seldom shares one.
-pub type Place = Int
+// three parts.
+pub type Place = Text
 
-pub fn place(run: RunId, block: Block) -> Place { block - Int(run).floor_mod(1 << 20) * (1 << 42) }
+pub fn place(run: RunId, block: Block) -> Place { "{Int(run)}:{block}" }
 
 // A search walks through one place, so no other run or block can slow it down.
 pub proof fn no_place_is_shared(one: (RunId, Block), other: (RunId, Block)) {

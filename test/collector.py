@@ -23,7 +23,7 @@ def collector_with(memory, archive=None):
         collector = subprocess.Popen(command, env=environment, stdout=subprocess.PIPE, text=True)
         try:
             assert collector.stdout.readline().startswith("listening")
-            yield
+            yield collector
         finally:
             collector.kill()
             collector.wait()
