@@ -6,7 +6,7 @@ from contextlib import contextmanager
 from pathlib import Path
 
 sys.dont_write_bytecode = True
-from collector import await_reply, collector_with, do, report
+from collector import ask, await_reply, collector_with, do, report
 
 
 def seconds_used():
@@ -42,5 +42,22 @@ def a_test_on_far_apart_blocks_is_as_fast_the_second_time():
             await_reply(f"STATUS {run}", "DONE checked=50000 violations=0")
 
 
+def operations_that_hang_on_one_block_are_checked_quickly():
+    clients = [f"c{i}" for i in range(16)]
+    starts = [f"{'WRITE' if q % 2 else 'READ'} {10 + q} {q} 7" for q in range(2000)]
+    ends = [f"WROTE {30000 + q} {q}" if q % 2 else f"SAW {30000 + q} {q} ann:1" for q in range(2000)]
+
+    with in_ten_seconds("the outage"):
+        do("CREATE t ann dee " + " ".join(clients))
+        report_all("t", "ann", ["WRITE 0 1 7", "WROTE 1 1", "END"])
+        for client in clients:
+            report_all("t", client, starts + ends + ["END"])
+        report_all("t", "dee", ["READ 40000 1 7", "SAW 40010 1 ann:1", "END"])
+        await_reply("STATUS t", "DONE checked=16001 violations=1")
+    heading = "VIOLATION 1 stale operations=3 dee:1 saw ann:1 in block 7, after c0:1 had replaced it"
+    assert ask("WATCH t")[1] == heading
+
+
 with collector_with("1G") as collector:
     a_test_on_far_apart_blocks_is_as_fast_the_second_time()
+    operations_that_hang_on_one_block_are_checked_quickly()
