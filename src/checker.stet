@@ -12,8 +12,8 @@ import ./timing
 import ./validity { is_valid }
 import ./violation { Violation }
 
-// A read is compared with the writes that overlap it. Where those are very many, a call of `check`
-// stops early.
+// A bad read may have missed very many writes, and overlap very many more. Choosing the one to name
+// is then slow, so a call of `check` stops early.
 const max_comparisons = 100_000
 
 pub fn has_work(state: State, run: RunId) -> Bool {

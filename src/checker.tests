@@ -138,9 +138,16 @@ test "a slow read isn't compared with every write that came and went while it ra
   expect reads_checked_at_once(writes) == 500
 }
 
-test "reads that overlap very many writes at once are checked a few at a time" {
+test "nor is it compared with every write that hung while it ran" {
   writes = List.filled_by(500, i => "WRITE 1 {i} 0") + List.filled_by(500, i => "WROTE 3 {i}")
-  expect reads_checked_at_once(writes) == 200
+  expect reads_checked_at_once(writes) == 500
+}
+
+test "reads that missed very many writes, behind very many that hung, are checked a few at a time" {
+  writes = List.filled_by(500, i => "WRITE 0 {i} 0")
+    + List.filled_by(500, i => "WRITE 1 {i + 500} 0, WROTE 1 {i + 500}")
+    + List.filled_by(500, i => "WROTE 3 {i}")
+  expect reads_checked_at_once(writes) == 100
 }
 
 test "a slow read is still convicted by a write whose last witness comes after other writes" {

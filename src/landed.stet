@@ -40,3 +40,7 @@ pub fn Landed.landed_by(self) -> Time { @first.end }
 
 // The tag was on the block at this time or later.
 pub fn Landed.held_until(self) -> Time { max(@write.start, @last.start) }
+
+// Whether the tag was still there after the write had landed. No other was in between, so a block's
+// lasting tags follow one another. Any number of its brief ones may overlap.
+pub fn Landed.is_lasting(self) -> Bool { @held_until() > @landed_by() }

@@ -40,11 +40,23 @@ pub proof fn no_place_is_shared(one: (RunId, Block), other: (RunId, Block)) {
   claim if place(one.0, one.1) == place(other.0, other.1) { one == other }
 }
 
-pub data LandedIndexes { held_until: store.Index<(Place, Int)>, unreported: store.Index<RunId> }
+pub data LandedIndexes {
+  lasting_until: store.Index<(Place, Int)>,
+  brief_until: store.Index<(Place, Int)>,
+  brief_landed_by: store.Index<(Place, Int)>,
+  unreported: store.Index<RunId>,
+}
 
 pub LandedIndexes is store.Indexes<(RunId, OperationId), Landed> {
   fn add_keys(edit self, key: (RunId, OperationId), row: Landed) {
-    @held_until.add((place(key.0, row.write.block), row.held_until()))
+    at = place(key.0, row.write.block)
+    if row.is_lasting() {
+      @lasting_until.add((at, row.held_until()))
+    } else {
+      @brief_until.add((at, row.held_until()))
+      @brief_landed_by.add((at, row.landed_by()))
+    }
+
     if row.write.outcome is :write_unreported { @unreported.add(key.0) }
   }
 }
