@@ -62,9 +62,9 @@
   line can have 64 KiB. A connection that's silent for five minutes is closed, unless it's watching,
   and so is one that takes over 30 seconds to finish a line.
 - Reports get `ERR down` when the memory that's left is needed to check those already taken, or is
-  the reserve for catching up. Checking, watching, `ABANDON` and `DROP` go on. If checking runs out
-  of memory even so, that run pauses until another is dropped, or the collector is restarted with
-  more.
+  the reserve for catching up. Checking, watching, `ABANDON` and `DROP` go on. Checking may run out
+  of memory even so, if a read's evidence has much longer names than the read itself. That run then
+  pauses until another is dropped, or the collector is restarted with more.
 - A client may use the reserve until it's past the backlog that its run had when it began to. The
   more it takes, the more it has to leave for other runs, and for its own run's other clients that
   are behind. What it took is forgotten once the reserve is whole again.

@@ -3,13 +3,16 @@
 // lent to clients that a backlog is waiting for, a part to each, so that none shuts another out.
 import server/config
 import ./checker
-import ./history { OperationId, Time }
+import ./history { Operation, OperationId, Time }
 import ./protocol { Report }
 import ./reports { Session }
 import ./state { Loan, RunId, State }
 
-// By measurement, this covers any write, and a typical violation with names of up to 40 characters.
+// By measurement, this covers any write, and any violation whose names are short. A violation can
+// hold twelve names, and a large row takes up to twice its size.
 const bytes_per_check = 512
+const max_short_name = 24
+const bytes_per_extra_character = 24
 
 // An open write takes up to this much more once it has timed out, which is never refused.
 const bytes_per_open = 128
@@ -53,7 +56,15 @@ fn count_rows(state: State) -> Size {
 // changes may have been made since the memory was measured.
 fn Memory.spare(self, state: State) -> Int {
   free = @free - max(0, count_rows(state) - @rows) * bytes_per_row
-  free - state.queue.size() * bytes_per_check - state.open.size() * bytes_per_open
+  for_checks = state.queue.size() * bytes_per_check + state.queue.sum_by(it => it.long_names, 0)
+  free - for_checks - state.open.size() * bytes_per_open
+}
+
+// How much more than usual a check may take. The read's own names stand for those in its evidence.
+pub fn bytes_for_long_names(operation: Operation) -> Size {
+  :saw(value) = operation.outcome else return 0
+  longest = max(operation.id.client.size, if value is :tag(tag) { tag.client.size } else { 0 })
+  max(0, longest - max_short_name) * bytes_per_extra_character
 }
 
 // Finds room for a batch of one client's reports.

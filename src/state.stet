@@ -7,6 +7,7 @@ import ./completeness
 import ./history { Block, Name, Operation, OperationId, OperationNumber, Started, Time }
 import ./landed { Landed }
 import ./rejection { Rejection }
+import ./room
 import ./timing
 import ./validity { is_valid }
 import ./violation { Violation }
@@ -63,6 +64,19 @@ pub LandedIndexes is store.Indexes<(RunId, OperationId), Landed> {
 
 pub type LandedTable = store.Table<(RunId, OperationId), Landed, store.InMemory, LandedIndexes>
 
+// This has the one key 0, under which it adds up what `room.bytes_for_long_names` gives.
+pub data QueueIndexes { long_names: store.Index<Int> }
+
+pub QueueIndexes is store.Indexes<(RunId, Time, OperationId), Operation> {
+  fn add_keys(edit self, _key: (RunId, Time, OperationId), operation: Operation) {
+    bytes = room.bytes_for_long_names(operation)
+    if bytes > 0 { @long_names.add_amount(0, bytes) }
+  }
+}
+
+pub type QueueTable =
+  store.Table<(RunId, Time, OperationId), Operation, store.InMemory, QueueIndexes>
+
 pub data State {
   runs_created: Size = 0,
   runs: store.Table<Name, Run> = store.Table(),
@@ -71,7 +85,7 @@ pub data State {
   // Every write that has an outcome. Any of them might turn up in a later read.
   writes: store.Table<(RunId, OperationId), Operation> = store.Table(),
   // The reads and acknowledged writes that are still to be checked, in the order that they ended.
-  queue: store.Table<(RunId, Time, OperationId), Operation> = store.Table(),
+  queue: QueueTable = store.Table(),
   // The writes that the operations checked so far show to have taken effect.
   landed: LandedTable = store.Table(),
   // A run's violations are numbered from 1.

@@ -27,7 +27,7 @@ def all_that_was_acknowledged_is_checked(name):
     do(f"ABANDON t {name}")
     do("ABANDON t bob")
     reads = client.taken // 2 - 2
-    assert reads > 25_000
+    assert reads > 15_000
     await_reply("STATUS t", f"DONE checked={reads} violations={reads - 2}")
 
 
