@@ -70,8 +70,8 @@ pub fn bytes_for_long_names(operation: Operation) -> Size {
 // Finds room for a batch of one client's reports.
 pub type Room { memory: Memory, peers: Peers? = none }
 
-// The run's other clients: how many are behind, and how many reports they have on loan.
-data Peers { behind: Size, on_loan: Size }
+// The run's other clients that were behind its backlog when the batch first needed a loan.
+data Peers { count: Size, earliest: Time? }
 
 // Where the room for a report comes from.
 pub type Source = not_needed | plenty | reserve(Loan)
@@ -86,11 +86,15 @@ pub fn Room.find(edit self, state: State, session: Session, report: Report) -> S
 
   Session { run, client, .. } = session
   loan = state.loans.get((run, client)) else Loan { until: try end_of_backlog(state, run) }
-  if (try state.clients.get((run, client))).time > loan.until { return none }
+  time = (try state.clients.get((run, client))).time
+  if time > loan.until { return none }
 
-  peers = @peers else survey_peers(state, session, loan.until)
+  peers = @peers else peers_behind(state, session, loan.until)
   @peers = peers
-  if spare < bytes_to_leave(state, run, loan, peers) { return none }
+
+  // The backlog needs the client that's furthest behind first, so that one needn't share with them.
+  rivals = if peers.earliest is some(earliest) and earliest < time { peers.count } else { 0 }
+  if spare < bytes_to_leave(state, run, loan, rivals) { return none }
   :reserve(Loan { ..loan, reports: loan.reports + 1 })
 }
 
@@ -116,28 +120,23 @@ pub fn use(edit state: State, session: Session, source: Source) {
   }
 }
 
-// Each peer that's behind is one rival, and all other runs together are another. They needn't be
-// left more than their part of the reserve.
-fn bytes_to_leave(state: State, run: RunId, loan: Loan, peers: Peers) -> Int {
+// Other runs together are one more rival, but needn't be left more than their part of the reserve.
+fn bytes_to_leave(state: State, run: RunId, loan: Loan, rivals: Size) -> Int {
+  share = loan.reports * bytes_for_rival
   other_backlogs = state.queue.size() - state.queue.count_under(run)
-  for_other_runs = min(
-    (loan.reports + peers.on_loan) * bytes_for_rival,
-    shared_bytes + other_backlogs * bytes_to_catch_up,
-  )
-  for_other_runs + loan.reports * peers.behind * bytes_for_rival
+  rivals * share + min(share, shared_bytes + other_backlogs * bytes_to_catch_up)
 }
 
 fn end_of_backlog(state: State, run: RunId) -> Time? {
   (try state.queue.all().under(run).reversed().limit(1).keys().pop()).1
 }
 
-fn survey_peers(state: State, session: Session, until: Time) -> Peers {
-  var peers = Peers { behind: 0, on_loan: 0 }
-  for row in state.clients.all().under(session.run) {
-    if row.key().1 == session.client { continue }
-    if row.value().status is :reporting and row.value().time < until { peers.behind += 1 }
-    peers.on_loan += state.loans.get(row.key())?.reports else 0
-  }
+fn peers_behind(state: State, session: Session, until: Time) -> Peers {
+  times = state.clients.all().under(session.run).filter_map(row => {
+    peer = row.value()
+    is_behind = row.key().1 != session.client and peer.status is :reporting and peer.time < until
+    if is_behind { peer.time } else { none }
+  })
 
-  peers
+  Peers { count: times.size, earliest: times.min() }
 }

@@ -167,3 +167,22 @@ test "with no memory at all, an outcome that would add to the backlog has to be 
   (name, line): (Name, Str) = each(("ann", "WROTE 4 2"), ("ann", "SAW 4 4 -"), ("bob", "WROTE 4 1"))
   expect send_with_free(edit state, 0, name, line).refusal == :down
 }
+
+test "the client that's furthest behind isn't shut out by what its run's others have borrowed" {
+  var rng = random.new(1), state = State {}
+  names: List<Name> = List.filled_by(15, i => "c{i}")
+  state.create_run("t", names + ["bob"])
+  var senders = List<Sender>(), other_run = endless_run(edit state, "u", each(Traffic.all))
+  _ = other_run[0].send(edit state, 4)  // It has a backlog before the collector is full.
+  for name in names {
+    senders.push(Sender("t", name, writes(1_000, from: 10_000)))
+    send_until_stuck(edit state, edit senders, edit rng)
+  }
+
+  expect senders.all(it => not it.unsent.is_empty())
+  senders.append(other_run)
+  send_until_stuck(edit state, edit senders, edit rng)
+  senders.push(Sender("t", "bob", writes(300) + ["END"]))
+  send_until_stuck(edit state, edit senders, edit rng)
+  expect senders.last()?.unsent.size == 0
+}
