@@ -67,7 +67,7 @@
   pauses until another is dropped, or the collector is restarted with more.
 - A client may use the reserve until it's past the backlog that its run had when it began to. The
   more it takes, the more it has to leave for other runs, and, unless it's the furthest behind,
-  for its own run's other clients. What it took is forgotten once the reserve is whole again.
+  for its own run's other clients. What it took is forgotten once that much has been freed.
 - A violation is on the block that its accused read was of, even if the value belongs in another.
 - A write that was never reported is old for a pull, or not, by the `unjudged` reads that saw it.
 - A pull can be moved even when its run has 1,000. A 1,001st at another pull's time gets

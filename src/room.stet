@@ -85,9 +85,12 @@ pub fn Room.find(edit self, state: State, session: Session, report: Report) -> S
   if is_always_taken(state, session, report) { return :not_needed }
 
   Session { run, client, .. } = session
-  loan = state.loans.get((run, client)) else Loan { until: try end_of_backlog(state, run) }
+  var loan = state.loans.get((run, client)) else Loan { until: try end_of_backlog(state, run) }
   time = (try state.clients.get((run, client))).time
   if time > loan.until { return none }
+
+  // The checks that its reports allowed may have freed all the memory that they took.
+  if spare > loan.spare_before { loan = Loan { until: loan.until, spare_before: spare } }
 
   peers = @peers else peers_behind(state, session, loan.until)
   @peers = peers

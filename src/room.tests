@@ -186,3 +186,17 @@ test "the client that's furthest behind isn't shut out by what its run's others 
   send_until_stuck(edit state, edit senders, edit rng)
   expect senders.last()?.unsent.size == 0
 }
+
+test "a client whose reports free more memory than they take catches up on a reserve of any size" {
+  var state = new_run(["ann", "bob"])
+  report(edit state, "ann", "{writes(2_000).join(",")}, END")
+  var unsent = writes(2_000)
+  limit = 70 * count_rows(state) + 512 * state.queue.size() + each(10_000, 100_000)
+  while not unsent.is_empty() {
+    free = limit - 70 * count_rows(state)
+    taken = send_with_free(edit state, free, "bob", unsent.first_items(500).join(",")).counts.size
+    expect taken > 0
+    unsent.remove_range(0, taken)
+    check_all(edit state)
+  }
+}

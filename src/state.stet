@@ -28,7 +28,11 @@ pub data Run {
 
 // Lets a client catch up when memory is short, as far as its run's backlog went when it began to.
 // Without that limit it would go on for ever, since its own reports add to the backlog.
-pub data Loan { until: Time, reports: Size = 0 }
+pub data Loan {
+  until: Time,
+  reports: Size = 0,      // how many it has been lent room for
+  spare_before: Int = 0,  // the bytes that were to spare before those
+}
 
 // Stands for a run and a block in the index, since a proof can't follow a range of keys that have
 // three parts.
