@@ -155,7 +155,7 @@ fn find_brief(
     if is_missed(read, seen, oldest.value()) { return oldest.value() }
 
     newer = row.value()
-    if is_missed(read, seen, newer) and comes_first(newer, first) { first = newer }
+    if comes_first(newer, first) and is_missed(read, seen, newer) { first = newer }
   }
 
   first
@@ -169,7 +169,8 @@ fn last_shown(seen: Landed?) -> Int {
 fn is_missed(read: Operation, seen: Landed?, newer: Landed) -> Bool {
   claim result == is_overtaken(read, seen, newer)
 
-  violation.missed_write(read, seen, newer) is not none
+  // Most are ruled out by the first test, which copies nothing.
+  newer.landed_by() < read.start and violation.missed_write(read, seen, newer) is not none
 }
 
 fn comes_first(one: Landed, rival: Landed?) -> Bool {
