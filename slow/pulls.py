@@ -2,45 +2,20 @@
 """Gives the built collector a million writes and 1,000 pulls, kills it, and expects exact answers
 about the pulls within ten seconds each. To try other shapes, set BLOCKS and READS. This takes over
 a minute, so the gate doesn't run it. Run it in an empty folder, with PROGRAM and PORT set."""
-import itertools
 import os
-import socket
-import subprocess
+import sys
 import time
 from concurrent.futures import ThreadPoolExecutor
+from pathlib import Path
 
-ADDRESS = ("127.0.0.1", int(os.environ["PORT"]))
+sys.dont_write_bytecode = True
+sys.path.insert(0, str(Path(__file__).resolve().parent.parent / "test"))
+from collector import ask, do, report_all, running_collector
+
 WRITES, PULLS = 1_000_000, 1_000
 BLOCKS = int(os.environ.get("BLOCKS", WRITES))
 READS = int(os.environ.get("READS", 20_000))  # of the first blocks, which turn out to be blank
 WRITES_PER_PULL = WRITES // PULLS
-
-
-def start_collector():
-    command = [os.environ["PROGRAM"], "--listen", "%s:%d" % ADDRESS]
-    collector = subprocess.Popen(command, stdout=subprocess.PIPE, text=True)
-    assert collector.stdout.readline().startswith("listening")
-    return collector
-
-
-def send_all(lines):
-    lines = iter(lines)
-    with socket.create_connection(ADDRESS, timeout=120) as connection:
-        replies = connection.makefile()
-        while window := list(itertools.islice(lines, 2000)):
-            connection.sendall("".join(f"{line}\n" for line in window).encode())
-            for _ in window:
-                reply = replies.readline()
-                assert reply.startswith("OK"), reply
-
-
-def ask(command):
-    """Returns the lines of the reply, and how long it took."""
-    began = time.monotonic()
-    with socket.create_connection(ADDRESS, timeout=120) as connection:
-        connection.sendall(f"{command}\n".encode())
-        connection.shutdown(socket.SHUT_WR)
-        return connection.makefile().read().splitlines(), time.monotonic() - began
 
 
 def block_of(write):
@@ -53,7 +28,6 @@ def pull_time(pull):
 
 
 def reports():
-    yield "JOIN t ann"
     for i in range(WRITES):
         yield from [f"WRITE {4 * i} {i} {block_of(i)}", f"WROTE {4 * i + 1} {i}"]
     for i in range(WRITES, WRITES + READS):
@@ -71,12 +45,18 @@ def expected_line(pull):
     return f"p{pull} time={pull_time(pull)} {counts}"
 
 
+def timed_ask(command):
+    """Returns the lines of the reply, and how long it took."""
+    began = time.monotonic()
+    return ask(command), time.monotonic() - began
+
+
 def expect(command, lines):
     """Meanwhile, other connections have to be served."""
     with ThreadPoolExecutor(1) as pool:
-        answer, longest_wait = pool.submit(ask, command), 0
+        answer, longest_wait = pool.submit(timed_ask, command), 0
         while not answer.done():
-            longest_wait = max(longest_wait, ask("RUNS")[1])
+            longest_wait = max(longest_wait, timed_ask("RUNS")[1])
             time.sleep(0.01)
     reply, seconds = answer.result()
     print(f"{command} took {seconds:.2f} s, and held up others for at most {longest_wait:.2f} s")
@@ -86,24 +66,19 @@ def expect(command, lines):
 
 def main():
     assert WRITES % BLOCKS == 0 and READS <= BLOCKS
-    collector = start_collector()
-    try:
-        send_all(["CREATE t ann"])
-        send_all(reports())
-        summary = ask(f"WATCH t {READS}")[0][-1]
+    with running_collector() as collector:
+        do("CREATE t ann")
+        report_all("t", "ann", reports())
+        summary = ask(f"WATCH t {READS}")[-1]
         assert summary == f"DONE checked={READS} violations={READS}", summary
-        send_all(f"PULL t p{pull} {pull_time(pull)}" for pull in reversed(range(PULLS)))
-        collector.kill()
-        collector.wait()
-        collector = start_collector()
+        do(*(f"PULL t p{pull} {pull_time(pull)}" for pull in reversed(range(PULLS))))
+        collector.kill_and_restart()
 
         last = f"p{PULLS - 1}"
         expect("PULLS t", [summary] + [expected_line(pull) for pull in range(PULLS)])
         expect(f"UNREAD t {last}", [str(b) for b in sorted(map(block_of, range(READS, BLOCKS)))])
         loss = "ann:{} block={} violations=1 first={} after=" + last
         expect("LOSSES t", [loss.format(i, block_of(i), i + 1) for i in range(READS)])
-    finally:
-        collector.kill()
 
 
 main()

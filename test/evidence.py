@@ -5,7 +5,7 @@ import itertools
 import sys
 
 sys.dont_write_bytecode = True
-from collector import Client, await_reply, collector_with, do, send_until_stuck
+from collector import Client, await_reply, running_collector, do, send_until_stuck
 
 BIG = 1 << 62
 
@@ -32,5 +32,5 @@ def all_that_was_acknowledged_is_checked(name):
 
 
 for size in [24, 40, 63]:
-    with collector_with("64M"):
+    with running_collector("64M"):
         all_that_was_acknowledged_is_checked("a" * size)

@@ -4,14 +4,14 @@ that outcome."""
 import sys
 
 sys.dont_write_bytecode = True
-from collector import Client, ask, await_progress, await_reply, collector_with, do, report
-from collector import send_until_stuck, stream
+from collector import Client, ask, await_progress, await_reply, running_collector, do, report
+from collector import send_until_stuck, writes
 
 
 def a_hung_write_can_be_given_its_outcome(outcome):
     do("CREATE t ann")
     assert report("t", "ann", ["WRITE 1 0 5000", "READ 2 1 5000", "SAW 3 1 ann:0"]) == 3
-    ann = Client("t", "ann", stream(first=2))
+    ann = Client("t", "ann", writes(first=2))
     send_until_stuck(ann)
     assert ask("STATUS t")[1] == "RUNNING checked=0 violations=0 waiting_for=ann:0"
 
@@ -23,5 +23,5 @@ def a_hung_write_can_be_given_its_outcome(outcome):
 
 
 for outcome in ["TIMEOUT", "WROTE", "END"]:
-    with collector_with("128M"):
+    with running_collector("128M"):
         a_hung_write_can_be_given_its_outcome(outcome)

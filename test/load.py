@@ -3,31 +3,16 @@
 expects exactly the planted reads to be reported. To try another size, set OPERATIONS."""
 import os
 import random
-import socket
-import subprocess
+import sys
 import time
 from concurrent.futures import ThreadPoolExecutor
 
-ADDRESS = ("127.0.0.1", int(os.environ["PORT"]))
+sys.dont_write_bytecode = True
+from collector import Session, ask, do, running_collector
+
 OPERATIONS = int(os.environ.get("OPERATIONS", 200_000))
 CLIENTS = [f"c{i}" for i in range(16)]
 BLOCKS = 100
-
-
-def start_collector():
-    command = [os.environ["PROGRAM"], "--listen", "%s:%d" % ADDRESS]
-    collector = subprocess.Popen(command, stdout=subprocess.PIPE, text=True)
-    assert collector.stdout.readline().startswith("listening")
-    return collector
-
-
-def connect(first_line):
-    connection = socket.create_connection(ADDRESS, timeout=120)
-    connection.sendall(f"{first_line}\n".encode())
-    replies = connection.makefile()
-    reply = replies.readline()
-    assert reply.startswith("OK"), reply
-    return connection, replies, reply.split()[1:]
 
 
 def make_history():
@@ -69,47 +54,36 @@ def make_history():
     return {client: [line for _, line in by_time(client)] + ["END"] for client in CLIENTS}, planted
 
 
-def report(client, lines, at_least, share):
+def resume(client, lines, acknowledged, share):
     """Resumes the client's reports, and returns once this share of them is acknowledged."""
-    connection, replies, [saved] = connect(f"JOIN load {client}")
-    assert int(saved) >= at_least, "acknowledged reports were lost"
     goal = int(len(lines) * share)
-    for sent in range(int(saved), goal, 2000):
-        window = lines[sent : sent + 2000]
-        connection.sendall("".join(f"{line}\n" for line in window).encode())
-        for count in range(sent + 1, min(sent + len(window), goal) + 1):
-            reply = replies.readline()
-            assert reply == f"OK {count}\n", reply
+    with Session("load", client) as session:
+        assert session.saved >= acknowledged, "acknowledged reports were lost"
+        session.send(lines[session.saved :], until_saved=goal)
+        assert session.saved == goal, f"{client} was refused after {session.saved} reports"
     return goal
 
 
 def main():
     streams, planted = make_history()
     began = time.monotonic()
-    collector = start_collector()
-    try:
-        connect("CREATE load " + " ".join(CLIENTS))
+    with running_collector() as collector:
+        do("CREATE load " + " ".join(CLIENTS))
         with ThreadPoolExecutor(len(CLIENTS)) as pool:
-            saved = list(pool.map(lambda c: report(c, streams[c], 0, 0.5), CLIENTS))
-            collector.kill()
-            collector.wait()
-            collector = start_collector()
-            list(pool.map(lambda c, count: report(c, streams[c], count, 1), CLIENTS, saved))
+            saved = list(pool.map(lambda c: resume(c, streams[c], 0, 0.5), CLIENTS))
+            collector.kill_and_restart()
+            list(pool.map(lambda c, count: resume(c, streams[c], count, 1), CLIENTS, saved))
 
-        connection, replies, _ = connect("WATCH load")
-        connection.shutdown(socket.SHUT_WR)  # as nc does when its input ends
-        lines = replies.read().splitlines()
+        lines = ask("WATCH load")
+        assert lines[0] == "OK", lines[0]
         accused = [line.split()[4] for line in lines if line.startswith("VIOLATION")]
         assert accused == planted, f"{len(accused)} reads were accused, and {len(planted)} planted"
         reads = sum(line.startswith("SAW") for stream in streams.values() for line in stream)
         assert lines[-1] == f"DONE checked={reads} violations={len(planted)}", lines[-1]
         print(f"{OPERATIONS} operations took {time.monotonic() - began:.1f} s")
 
-        connect("DROP load")
-        collector.terminate()
-        assert collector.wait(30) == 0
-    finally:
-        collector.kill()
+        do("DROP load")
+        assert collector.shut_down() == 0
 
 
 main()

@@ -5,7 +5,7 @@ import sys
 from pathlib import Path
 
 sys.dont_write_bytecode = True
-from collector import ask, await_reply, collector_with, do, report
+from collector import ask, await_reply, do, report_all, running_collector
 
 ARCHIVES = Path(__file__).parent / "saved_by"
 SUMMARY = "DONE checked=0 violations=0 unjudged=1"
@@ -13,7 +13,7 @@ SUMMARY = "DONE checked=0 violations=0 unjudged=1"
 
 def begin_run():
     do("CREATE t ann bob")
-    assert report("t", "ann", ["READ 10 1 7", "SAW 20 1 bob:1", "END"]) == 3
+    report_all("t", "ann", ["READ 10 1 7", "SAW 20 1 bob:1", "END"])
     do("ABANDON t bob")
     await_reply("STATUS t", SUMMARY)
 
@@ -23,7 +23,7 @@ def the_loss_is_caught():
     assert ask("PULLS t")[2] == "p1 time=100 damaged=0 survived=0 unknown=0 unread=1"
     assert ask("UNREAD t p1") == ["OK 1", "7"]
     do("ADD t cy 200")
-    assert report("t", "cy", ["READ 200 1 7", "SAW 210 1 -", "END"]) == 3
+    report_all("t", "cy", ["READ 200 1 7", "SAW 210 1 -", "END"])
     assert ask("WATCH t")[1].startswith("VIOLATION 1 vanished operations=3 cy:1 ")
 
 
@@ -38,9 +38,9 @@ def the_run_is_too_old():
     do("DROP t")
 
 
-with collector_with("64M", ARCHIVES / "3e80767.tar.gz"):
+with running_collector("64M", ARCHIVES / "3e80767.tar.gz"):
     the_loss_is_caught()
-with collector_with("64M", ARCHIVES / "cff57a4.tar.gz"):
+with running_collector("64M", ARCHIVES / "cff57a4.tar.gz"):
     the_run_is_too_old()
     begin_run()
     the_loss_is_caught()
