@@ -4,8 +4,15 @@ import itertools
 import sys
 
 sys.dont_write_bytecode = True
-from collector import ask, await_reply, do, report, report_all, running_collector
-from collector import stale_reads, writes
+from collector import Client, ask, await_reply, do, report, report_all, running_collector
+from collector import send_until_stuck, stale_reads, writes
+
+
+def commands_are_still_taken_once_reports_are_refused():
+    do("CREATE t ann bob")
+    send_until_stuck(Client("t", "ann", writes()))
+    do("PULL t p 5", "ADD t cy 5", "CREATE u dee")
+    assert ask("JOIN u dee", "TICK 1") == ["OK 0", "OK 1"]
 
 
 def dropping_a_run_makes_room_for_one_that_is_stuck():
@@ -37,6 +44,8 @@ def a_survey_that_does_not_fit_is_refused_until_there_is_room():
     await_reply("PULLS t", answer)
 
 
+with running_collector("128M"):
+    commands_are_still_taken_once_reports_are_refused()
 with running_collector("64M"):
     dropping_a_run_makes_room_for_one_that_is_stuck()
 with running_collector("64M"):

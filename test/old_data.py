@@ -18,6 +18,11 @@ def begin_run():
     await_reply("STATUS t", SUMMARY)
 
 
+def expect_too_old(command):
+    reply = ask(command)
+    assert reply[0].startswith("ERR too_old "), f"{command}: {reply}"
+
+
 def the_loss_is_caught():
     do("PULL t p1 100")
     assert ask("PULLS t")[2] == "p1 time=100 damaged=0 survived=0 unknown=0 unread=1"
@@ -27,11 +32,16 @@ def the_loss_is_caught():
     assert ask("WATCH t")[1].startswith("VIOLATION 1 vanished operations=3 cy:1 ")
 
 
+def too_old_comes_before_other_refusals():
+    """In any other run, these would get client_exists, too_late and no_pull."""
+    for command in ["ADD t ann 200", "ADD t cy 5", "UNREAD t nope"]:
+        expect_too_old(command)
+
+
 def the_run_is_too_old():
     do("PULL t p1 100")
     for command in ["PULLS t", "UNREAD t p1", "ADD t cy 200"]:
-        reply = ask(command)
-        assert reply[0].startswith("ERR too_old "), f"{command}: {reply}"
+        expect_too_old(command)
     assert ask("STATUS t")[:2] == ["OK 3", SUMMARY]
     assert ask("WATCH t") == ["OK", SUMMARY]
     assert ask("LOSSES t") == ["OK 0"]
@@ -40,6 +50,10 @@ def the_run_is_too_old():
 
 with running_collector("64M", ARCHIVES / "3e80767.tar.gz"):
     the_loss_is_caught()
+with running_collector("64M", ARCHIVES / "cff57a4.tar.gz") as collector:
+    too_old_comes_before_other_refusals()
+    collector.kill_and_restart()
+    too_old_comes_before_other_refusals()
 with running_collector("64M", ARCHIVES / "cff57a4.tar.gz"):
     the_run_is_too_old()
     begin_run()
