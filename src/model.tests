@@ -332,34 +332,59 @@ fn spell(sent: Report) -> Text {
   }
 }
 
-// What happens for a client: each of its reports arrives, and if it's lost it is then abandoned.
-fn Stream.steps(self) -> List<Text> {
-  @reports.map(spell) + if @reports.has(:end) { List<Text>() } else { ["ABANDON"] }
+// Something that happens for a client. Its reports arrive, and if it's lost it is then abandoned.
+data Step { client: Name, event: Event }
+
+type Event = reports(Report) | is_abandoned
+
+fn Stream.steps(self) -> List<Step> {
+  var events = @reports.map(sent => Event.reports(sent))
+  if not @reports.has(:end) { events.push(:is_abandoned) }
+  events.map(event => Step { client: @client, event })
 }
 
-// Takes the clients' steps at random and uneven speeds, and checks at random points.
-fn collect(streams: [Stream], edit rng: Rng) -> Verdicts {
-  verdicts_of(deliver(streams, edit rng, (_, _) => {}))
+fn Step.apply(self, edit state: State) {
+  match @event {
+    :reports(sent) => report(edit state, @client, spell(sent))
+    :is_abandoned => reports.abandon(edit state, "t", @client)
+  }
 }
 
-fn deliver(streams: [Stream], edit rng: Rng, after_step: fn(edit State, edit Rng)) -> State {
-  var state = new_run(clients), unsent = streams.map(it => it.steps().reversed())
-  speeds = clients.map(_ => F64(1 << rng.below(6)))
-  while unsent.any(lines => not lines.is_empty()) {
-    sender = rng.weighted(List.filled_by(3, i => speeds[i] * F64(unsent[i].size)))
+// Merges the clients' steps in a random order. A client's chance of going next is its speed times
+// the number of steps that it has left.
+fn interleave(streams: [Stream], speeds: [F64], edit rng: Rng) -> List<Step> {
+  var unsent = streams.map(it => it.steps().reversed()), steps = List<Step>()
+  while unsent.any(left => not left.is_empty()) {
+    sender = rng.weighted(List.filled_by(streams.size, i => speeds[i] * F64(unsent[i].size)))
       else panic("one is left")
-    match unsent[sender].pop() else panic("it had a weight") {
-      "ABANDON" => reports.abandon(edit state, "t", clients[sender])
-      line => report(edit state, clients[sender], line)
-    }
+    steps.push(unsent[sender].pop() else panic("it had a weight"))
+  }
 
-    checker.check(edit state, "t", rng.below(4))
-    after_step(edit state, edit rng)
+  steps
+}
+
+// One client may be up to 32 times as fast as another, and so run well ahead of it.
+fn arrival_order(streams: [Stream], edit rng: Rng) -> List<Step> {
+  speeds = streams.map(_ => F64(1 << rng.below(6)))
+  interleave(streams, speeds, edit rng)
+}
+
+// The checker may keep up with the reports, or fall behind them.
+fn check_a_few(edit state: State, edit rng: Rng) { checker.check(edit state, "t", rng.below(4)) }
+
+// Returns the run once all of it has arrived and been checked.
+fn deliver(streams: [Stream], edit rng: Rng) -> State {
+  var state = new_run(clients)
+  for step in arrival_order(streams, edit rng) {
+    step.apply(edit state)
+    check_a_few(edit state, edit rng)
   }
 
   check_all(edit state)
   state
 }
+
+fn collect(streams: [Stream], edit rng: Rng) -> Verdicts { verdicts_of(deliver(streams, edit rng)) }
 
 fn verdicts_of(state: State) -> Verdicts {
   run = state.run("t")
@@ -422,20 +447,21 @@ fn expect_model_replies(state: State, operations: [Operation], bad: [Operation],
 fn deliver_with_pulls(streams: [Stream], bad: [Operation], pulls: [Pull], edit rng: Rng) -> State {
   operations = reported(streams)
   var unsent = pulls + pulls.map(it => Pull { ..it, time: it.time + 1_000 })
-  var recorded = Map<Name, Pull>()
-  var state = deliver(streams, edit rng, (so_far, dice) => {
-    if dice.chance(0.4) and unsent.pop() is some(pull) {
-      so_far.record_pull("t", pull.name, pull.time) catch e { panic("refused: {e.name}") }
+  var state = new_run(clients), recorded = Map<Name, Pull>()
+  for step in arrival_order(streams, edit rng) {
+    step.apply(edit state)
+    check_a_few(edit state, edit rng)
+    if rng.chance(0.4) and unsent.pop() is some(pull) {
+      state.record_pull("t", pull.name, pull.time)
       recorded[pull.name] = pull
     }
 
-    if dice.chance(0.1) {
-      expect_model_replies(so_far, operations, bad, recorded.values()) catch e {
-        panic("refused: {e.name}")
-      }
+    if rng.chance(0.1) {
+      expect_model_replies(state, operations, bad, recorded.values())
     }
-  })
+  }
 
+  check_all(edit state)
   for pull in pulls { state.record_pull("t", pull.name, pull.time) }
   expect_model_replies(state, operations, bad, pulls)
   state
@@ -473,43 +499,60 @@ fn Stream.begin_at(edit self, time: Time) {
   @reports.insert(0, :tick(time))
 }
 
+// What the random runs have to reach, or the comparison would show little.
+type Milestone = refused | added_after_a_verdict | read_before_a_checked_write_ended
+
+// A newcomer is from as fast as Ann to a million times slower. So it may be added at any point, and
+// often that's only after all of her steps, when some of them have been checked.
+fn speeds_with_newcomers(edit rng: Rng) -> List<F64> {
+  [1.0, 0.1.powi(rng.below(7)), 0.1.powi(rng.below(7))]
+}
+
 // Adds Bob and Cy at random points. The stream of one that's refused is left with just an END.
-fn deliver_with_adds(edit streams: List<Stream>, edit rng: Rng, edit events: List<Text>) -> State {
-  var state = new_run(["ann"]), unsent = streams.map(it => it.steps().reversed())
-  var judged = List<Operation>()
-  speeds = [1e6, 10.0.powi(rng.below(7)), 10.0.powi(rng.below(7))]
-  while unsent.any(lines => not lines.is_empty()) {
-    sender = rng.weighted(List.filled_by(3, i => speeds[i] * F64(unsent[i].size)))
-      else panic("one is left")
-    name = clients[sender]
-    line = unsent[sender].pop() else panic("it had a weight")
-    if not state.clients.has((state.run("t").id, name)) {
-      :tick(time) = streams[sender].reports[0] else panic("a newcomer begins with a TICK")
-      if judged.any(read => read.end >= time) {
-        expect state.add_client("t", name, time) fails :too_late
-        events.push("refused")
-        unsent[sender].clear()
-        streams[sender].reports = [:end]
-      } else {
-        state.add_client("t", name, time)
-        if not judged.is_empty() { events.push("added after a verdict") }
-      }
-    } else if line == "ABANDON" {
-      reports.abandon(edit state, "t", name)
-    } else {
-      report(edit state, name, line)
+fn deliver_with_adds(
+  edit streams: List<Stream>,
+  edit rng: Rng,
+  edit reached: List<Milestone>,
+) -> State {
+  var state = new_run(["ann"]), judged = List<Operation>(), refused = List<Name>()
+  speeds = speeds_with_newcomers(edit rng)
+  for step in interleave(streams, speeds, edit rng) {
+    if refused.has(step.client) { continue }
+    if state.clients.has((state.run("t").id, step.client)) {
+      step.apply(edit state)
+    } else if not try_to_add(edit state, step, judged) {
+      refused.push(step.client)
+      reached.push(:refused)
+    } else if not judged.is_empty() {
+      reached.push(:added_after_a_verdict)
     }
 
     (queued, landed) = (state.queue.all().values(), state.landed.all().to_list())
-    checker.check(edit state, "t", rng.below(4))
+    check_a_few(edit state, edit rng)
     judged.append(queued[..queued.size - state.queue.size()].filter(it => not it.is_write()))
     if landed.any(((key, row)) => state.landed.get(key)?.first != row.first) {
-      events.push("read before a checked write ended")
+      reached.push(:read_before_a_checked_write_ended)
     }
+  }
+
+  for edit stream in streams {
+    if refused.has(stream.client) { stream.reports = [:end] }
   }
 
   check_all(edit state)
   state
+}
+
+// Returns whether the newcomer was added. It has to be, unless a judged read ended too late.
+fn try_to_add(edit state: State, first_step: Step, judged: [Operation]) -> Bool {
+  :reports(:tick(time)) = first_step.event else panic("a newcomer begins with a TICK")
+  if judged.any(read => read.end >= time) {
+    expect state.add_client("t", first_step.client, time) fails :too_late
+    return false
+  }
+
+  state.add_client("t", first_step.client, time)
+  true
 }
 
 // All that WATCH sends for a run that's done.
@@ -519,7 +562,7 @@ fn transcript(state: State) -> List<Text> {
 }
 
 // Compares a run that's added to with the model, and with one that had its clients from the start.
-fn try_newcomers(is_long: Bool, edit rng: Rng, edit events: List<Text>) {
+fn try_newcomers(is_long: Bool, edit rng: Rng, edit reached: List<Milestone>) {
   last_time = if is_long { 60 } else { 12 }
   var history = if is_long { long_history(edit rng, 3) } else { random_history(edit rng) }
   if rng.chance(0.5) { leave_reads_to_others(edit history) }
@@ -533,7 +576,7 @@ fn try_newcomers(is_long: Bool, edit rng: Rng, edit events: List<Text>) {
     }
   }
 
-  var state = deliver_with_adds(edit streams, edit rng, edit events)
+  var state = deliver_with_adds(edit streams, edit rng, edit reached)
   operations = reported(streams)
   bad = if is_long {
     reads_that_misfit(operations, fits_without_cycle)
@@ -542,7 +585,7 @@ fn try_newcomers(is_long: Bool, edit rng: Rng, edit events: List<Text>) {
   }
 
   expect verdicts_of(state).violations.map(it => it.read) == bad
-  expect transcript(state) == transcript(deliver(streams, edit rng, (_, _) => {}))
+  expect transcript(state) == transcript(deliver(streams, edit rng))
 
   pulls = random_pulls(edit rng, 2 * last_time)
   for pull in pulls { state.record_pull("t", pull.name, pull.time) }
@@ -731,8 +774,8 @@ test "on a long history with many blocks, pulls get the model's answers" (seed: 
 }
 
 test "a run ends up the same whenever its clients are added, unless that's too late" (seed: u64) {
-  var rng = random.new(seed), events = List<Text>()
-  for round in 0..10 { try_newcomers(round % 5 == 0, edit rng, edit events) }
+  var rng = random.new(seed), reached = List<Milestone>()
+  for round in 0..10 { try_newcomers(round % 5 == 0, edit rng, edit reached) }
 }
 
 test "after an upgrade, a run gets the model's answers, unless a read was forgotten" (seed: u64) {
@@ -749,11 +792,9 @@ test "the random upgrades come before unjudged reads, after them, and between tw
 }
 
 test "the random newcomers come too late, after verdicts, and behind writes that were checked" {
-  var rng = random.new(1), events = List<Text>()
-  for round in 0..500 { try_newcomers(round % 5 == 0, edit rng, edit events) }
-  for event in ["refused", "added after a verdict", "read before a checked write ended"] {
-    expect events.count(it => it == event) >= 20
-  }
+  var rng = random.new(1), reached = List<Milestone>()
+  for round in 0..500 { try_newcomers(round % 5 == 0, edit rng, edit reached) }
+  for milestone in Milestone.all { expect reached.count(it => it == milestone) >= 20 }
 }
 
 test "the random pulls reach every fate, on one block and on two" {
