@@ -26,21 +26,30 @@ fn refusal(connection: Str, lines: Str) -> Text {
   "not refused: {text}"
 }
 
-// Joins on a new connection, and sends reports that are separated by commas.
+// Sends commands on the engineer's connection. Returns the reply's lines with slashes between them.
+fn ask(commands: Str) -> Text { send("engineer", commands).replace("\n", " / ") }
+
+// Joins on a new connection, sends reports that are separated by commas, and expects all of them to
+// be taken. The connection is then closed.
 fn report(run: Str, client: Str, lines: Str) {
-  replies = send(client, "JOIN {run} {client}\n{lines.replace(", ", "\n")}").lines()
-  expect replies.count(it => it.starts_with("OK ")) == lines.count(", ") + 2
+  report_and_stay(run, client, lines)
   close(client)
 }
 
-fn summary(connection: Str) -> Text { send(connection, "STATUS t").lines()[1] }
+// The connection has the client's name, and stays open.
+fn report_and_stay(run: Str, client: Str, lines: Str) {
+  replies = send(client, "JOIN {run} {client}\n{lines.replace(", ", "\n")}").lines()
+  expect replies.count(it => it.starts_with("OK ")) == lines.count(", ") + 2
+}
+
+fn summary() -> Text { send("engineer", "STATUS t").lines()[1] }
 
 fn receive(connection: Str) -> Text {
   write_bytes(connection, "", 1s).bytes().utf8_lossy().trim_end()
 }
 
-const ann_writes = "WRITE 10 1 7\nWROTE 20 1\nWRITE 30 2 7\nWROTE 40 2"
-const bob_reads = "READ 50 1 7\nSAW 60 1 ann:1"
+const ann_writes = "WRITE 10 1 7, WROTE 20 1, WRITE 30 2 7, WROTE 40 2"
+const bob_reads = "READ 50 1 7, SAW 60 1 ann:1"
 const stale_read = """
   VIOLATION 1 stale operations=3 bob:1 saw ann:1 in block 7, after ann:2 had replaced it
     ann:1 WRITE block=7 start=10 end=20 WROTE
@@ -158,7 +167,7 @@ test "in whatever order JOINs arrive, only a client's newest connection reports 
 
 test "reports that arrive together are each answered, up to the first bad one" {
   with_server(() => {
-    _ = send("ann", "CREATE t ann\nJOIN t ann")
+    expect send("ann", "CREATE t ann\nJOIN t ann") == "OK\nOK 0"
     replies = send("ann", "TICK 1\r\nTICK 2\nWROTE 3 1\nTICK 4").lines()
     expect replies == ["OK 1", "OK 2", "ERR not_open no such operation is waiting for its outcome"]
     expect send("again", "JOIN t ann\nTICK 2") == "OK 2\nOK 3"
@@ -169,7 +178,7 @@ test "a client that pads its writes' numbers is refused, and its storage isn't a
   with_server(() => {
     reports = "WRITE 1 0017 7\nWROTE 2 0017\nREAD 3 0018 7\nSAW 4 0018 ann:0017\nTICK 5"
     reason = refusal("ann", "CREATE t ann\nJOIN t ann\n{reports}")
-    expect summary("engineer") == "RUNNING checked=0 violations=0"
+    expect summary() == "RUNNING checked=0 violations=0"
     expect reason == "padded_number"
   })
 }
@@ -177,7 +186,7 @@ test "a client that pads its writes' numbers is refused, and its storage isn't a
 test "a line that a pulled cable cut short isn't a report" {
   with_server(() => {
     expect send("ann", "CREATE t ann\nJOIN t ann") == "OK\nOK 0"
-    _ = write_bytes("ann", "TICK 12", 1s)
+    expect write_bytes("ann", "TICK 12", 1s).bytes().is_empty()
     close("ann")
     expect send("ann", "JOIN t ann") == "OK 0"
   })
@@ -185,48 +194,52 @@ test "a line that a pulled cable cut short isn't a report" {
 
 test "reads are checked in the background, and the status says what's holding them up" {
   with_server(() => {
-    _ = send("ann", "CREATE t ann bob\nJOIN t ann\nWRITE 1 1 0\nTICK 9")
-    _ = send("bob", "JOIN t bob\nREAD 2 1 0\nSAW 3 1 -\nREAD 4 2 0\nSAW 5 2 ann:1\nEND")
-    expect summary("engineer") == "RUNNING checked=1 violations=0 waiting_for=ann:1"
-    _ = send("ann", "FAILED 9 1")
-    expect summary("engineer") == "RUNNING checked=2 violations=1"
-    _ = send("ann", "END")
-    expect summary("engineer") == "DONE checked=2 violations=1"
+    expect ask("CREATE t ann bob") == "OK"
+    report_and_stay("t", "ann", "WRITE 1 1 0, TICK 9")
+    report("t", "bob", "READ 2 1 0, SAW 3 1 -, READ 4 2 0, SAW 5 2 ann:1, END")
+    expect summary() == "RUNNING checked=1 violations=0 waiting_for=ann:1"
+    expect send("ann", "FAILED 9 1") == "OK 3"
+    expect summary() == "RUNNING checked=2 violations=1"
+    expect send("ann", "END") == "OK 4"
+    expect summary() == "DONE checked=2 violations=1"
   })
 }
 
 test "runs with the same clients and blocks don't affect each other" {
   with_server(() => {
-    _ = send("a", "CREATE s ann\nJOIN s ann\nWRITE 1 1 0\nWROTE 2 1\nTICK 3")
-    _ = send("b", "CREATE t ann\nJOIN t ann\nREAD 5 2 0\nSAW 6 2 -\nREAD 7 3 0\nSAW 8 3 ann:1\nEND")
-    expect summary("engineer") == "DONE checked=2 violations=1"
+    expect ask("CREATE s ann") == "OK"
+    report("s", "ann", "WRITE 1 1 0, WROTE 2 1, TICK 3")
+    expect ask("CREATE t ann") == "OK"
+    report("t", "ann", "READ 5 2 0, SAW 6 2 -, READ 7 3 0, SAW 8 3 ann:1, END")
+    expect summary() == "DONE checked=2 violations=1"
   })
 }
 
 test "a report that can't be saved isn't acknowledged, and can be sent again" {
   with_server(() => {
-    _ = send("ann", "CREATE t ann\nJOIN t ann\nREAD 1 1 0\nSAW 2 1 junk")
+    expect ask("CREATE t ann") == "OK"
+    report_and_stay("t", "ann", "READ 1 1 0, SAW 2 1 junk")
     set_disk_fault(:full)
     expect refusal("ann", "END") == "down"
     set_disk_fault(:ok)
     wait(5s)
     expect send("ann again", "JOIN t ann\nEND") == "OK 2\nOK 3"
-    expect summary("engineer") == "DONE checked=1 violations=1"
+    expect summary() == "DONE checked=1 violations=1"
   })
 }
 
 test "a watcher gets a violation as soon as the last client is past it" {
   with_server(() => {
     expect send("engineer", "CREATE t ann bob\nWATCH t") == "OK\nOK"
-    _ = send("bob", "JOIN t bob\n{bob_reads}\nEND")
-    _ = send("ann", "JOIN t ann\n{ann_writes}\nTICK 60")
+    report("t", "bob", "{bob_reads}, END")
+    report_and_stay("t", "ann", "{ann_writes}, TICK 60")
     expect receive("engineer") == ""
-    _ = send("ann", "TICK 61")
+    expect send("ann", "TICK 61") == "OK 6"
     expect receive("engineer") == stale_read
 
     wait(30s)
     expect receive("engineer") == "RUNNING checked=1 violations=1"
-    _ = send("ann", "END")
+    expect send("ann", "END") == "OK 7"
     last = write_bytes("engineer", "", 1s)
     expect last.bytes() == "DONE checked=1 violations=1\n" and last.is_closed()
   })
@@ -234,15 +247,14 @@ test "a watcher gets a violation as soon as the last client is past it" {
 
 test "a late watcher gets the violations after the last that it saw, each with its reason" {
   with_server(() => {
-    _ = send("engineer", "CREATE t ann bob")
-    _ = send("ann", "JOIN t ann\nWRITE 1 1 7\nWRITE 1 2 7\nFAILED 2 1\nTIMEOUT 3 2\nEND")
-    _ = send("bob", "JOIN t bob")
+    expect ask("CREATE t ann bob") == "OK"
+    report("t", "ann", "WRITE 1 1 7, WRITE 1 2 7, FAILED 2 1, TIMEOUT 3 2, END")
     reads = [(7, "old"), (7, "0xdead"), (7, "ann:1"), (8, "ann:2"), (7, "ann:2"), (7, "-")]
     for i, (block, value) in reads {
-      _ = send("bob", "READ {i + 1}0 {i} {block}\nSAW {i + 1}5 {i} {value}")
+      report("t", "bob", "READ {i + 1}0 {i} {block}, SAW {i + 1}5 {i} {value}")
     }
 
-    _ = send("bob", "END")
+    report("t", "bob", "END")
     expect send("engineer", "WATCH t 1") == """
       OK
       VIOLATION 2 impossible operations=1 bob:1 saw 0xdead in block 7, which nobody had begun to write
@@ -270,8 +282,8 @@ test "clients that report at the same time get the same verdict in any order" {
     _ = simulate(
       only: [],
       () => tasks.all(
-        () => send("ann", "JOIN t ann\n{ann_writes}\nEND"),
-        () => send("bob", "JOIN t bob\n{bob_reads}\nEND"),
+        () => report("t", "ann", "{ann_writes}, END"),
+        () => report("t", "bob", "{bob_reads}, END"),
       ),
     )
     expect receive("engineer") == "{stale_read}\nDONE checked=1 violations=1"
@@ -280,10 +292,11 @@ test "clients that report at the same time get the same verdict in any order" {
 
 test "a run waits for a silent client until it's abandoned, and then hears no more from it" {
   with_server(() => {
-    _ = send("ann", "CREATE t ann bob\nJOIN t ann\n{ann_writes}")
-    _ = send("bob", "JOIN t bob\n{bob_reads}\nREAD 70 2 7\nSAW 80 2 ann:3\nEND")
+    expect ask("CREATE t ann bob") == "OK"
+    report_and_stay("t", "ann", ann_writes)
+    report("t", "bob", "{bob_reads}, READ 70 2 7, SAW 80 2 ann:3, END")
     wait(1m)
-    expect summary("engineer") == "RUNNING checked=0 violations=0"
+    expect summary() == "RUNNING checked=0 violations=0"
     expect send("engineer", "ABANDON t ann") == "OK"
     expect send("engineer", "WATCH t") == "OK\n{stale_read}\nDONE checked=1 violations=1 unjudged=1"
 
@@ -295,8 +308,9 @@ test "a run waits for a silent client until it's abandoned, and then hears no mo
 
 test "a violation's evidence says which write was never reported" {
   with_server(() => {
-    _ = send("ann", "CREATE t ann bob\nJOIN t ann\nTICK 40")
-    _ = send("bob", "JOIN t bob\n{bob_reads}\nREAD 70 2 8\nSAW 80 2 ann:1\nEND")
+    expect ask("CREATE t ann bob") == "OK"
+    report("t", "ann", "TICK 40")
+    report("t", "bob", "{bob_reads}, READ 70 2 8, SAW 80 2 ann:1, END")
     expect send("engineer", "ABANDON t ann\nWATCH t") == """
       OK
       OK
@@ -311,13 +325,14 @@ test "a violation's evidence says which write was never reported" {
 
 test "a dropped run's clients and watchers can't mistake a new run of that name for it" {
   with_server(() => {
-    _ = send("ann", "CREATE t ann\nJOIN t ann\nREAD 1 1 0\nSAW 2 1 junk\nTICK 3")
-    _ = send("watcher", "WATCH t")
+    expect ask("CREATE t ann") == "OK"
+    report_and_stay("t", "ann", "READ 1 1 0, SAW 2 1 junk, TICK 3")
+    expect send("watcher", "WATCH t").starts_with("OK\nVIOLATION 1 ")
     expect send("engineer", "DROP t\nCREATE t ann") == "OK\nOK"
     expect send("new ann", "JOIN t ann") == "OK 0"
     expect receive("watcher") == "ERR no_run there's no such run"
     expect refusal("ann", "TICK 4") == "no_run"
-    expect summary("engineer") == "RUNNING checked=0 violations=0"
+    expect summary() == "RUNNING checked=0 violations=0"
     expect refusal("engineer", "DROP t\nDROP t") == "no_run"
   })
 }
@@ -325,8 +340,9 @@ test "a dropped run's clients and watchers can't mistake a new run of that name 
 // This runs many times, with a crash, a power loss or a disk fault at each step in turn.
 test "whatever fails, acknowledged reports are kept, and resuming gives the same verdict" {
   with_server(() => {
-    _ = send("ann", "CREATE t ann bob\nJOIN t ann\n{ann_writes}\nEND")
-    reports = "{bob_reads}\nEND"
+    expect send("creator", "CREATE t ann bob") == "OK"
+    report("t", "ann", "{ann_writes}, END")
+    reports = "{bob_reads}, END".replace(", ", "\n")
     replies = simulate(() => send("bob", "JOIN t bob\n{reports}"))
     acknowledged =
       replies.lines().filter_map(line => line.strip_prefix("OK ")?.to_int()).last() else 0
@@ -370,15 +386,15 @@ test "when two engineers record pulls with the same time at once, one succeeds" 
 
 test "a lost write is listed once, after the pull where it was first noticed" {
   with_server(() => {
-    _ = send("ann", "CREATE t ann bob\nJOIN t ann\n{ann_writes}\nWRITE 41 3 6\nWROTE 42 3\nEND")
+    expect ask("CREATE t ann bob") == "OK"
+    report("t", "ann", "{ann_writes}, WRITE 41 3 6, WROTE 42 3, END")
     expect send("engineer", "LOSSES t") == "OK 0"
-    _ = send("bob", "JOIN t bob")
     for i, (block, value) in [(7, "junk"), (6, "-"), (7, "ann:1"), (6, "-"), (6, "ann:2")] {
-      _ = send("bob", "READ {i + 5}0 {i} {block}\nSAW {i + 5}5 {i} {value}")
+      report("t", "bob", "READ {i + 5}0 {i} {block}, SAW {i + 5}5 {i} {value}")
     }
 
-    _ = send("bob", "END")
-    _ = send("engineer", "PULL t late 76\nPULL t tied 75\nPULL t early 66")
+    report("t", "bob", "END")
+    expect ask("PULL t late 76\nPULL t tied 75\nPULL t early 66") == "OK / OK / OK"
     expect send("engineer", "LOSSES t") == """
       OK 2
       ann:3 block=6 violations=2 first=2
@@ -387,9 +403,6 @@ test "a lost write is listed once, after the pull where it was first noticed" {
     expect refusal("lost", "LOSSES u") == "no_run"
   })
 }
-
-// Returns the reply's lines with slashes between them.
-fn ask(command: Str) -> Text { send("engineer", command).replace("\n", " / ") }
 
 test "a run's pulls are counted as it's checked, and again when they're added or moved" {
   with_server(() => {
@@ -522,7 +535,7 @@ test "clients that are added to a run read back its blocks, even once it's done"
     expect send("engineer", "STATUS t") == status
 
     report("t", "ann", "END")
-    expect summary("engineer") == "RUNNING checked=0 violations=0"
+    expect summary() == "RUNNING checked=0 violations=0"
     expect send("cy", "JOIN t cy") == "OK 0"
     expect send("cy", "READ 200 1 7\nSAW 210 1 ann:1\nREAD 220 2 8\nSAW 230 2 -\nEND")
       == "OK 1\nOK 2\nOK 3\nOK 4\nOK 5"
@@ -534,7 +547,7 @@ test "clients that are added to a run read back its blocks, even once it's done"
     expect ask("UNREAD t p1") == "OK 1 / 9"
 
     expect ask("ADD t dee 300") == "OK"
-    expect summary("engineer") == "RUNNING checked=2 violations=1"
+    expect summary() == "RUNNING checked=2 violations=1"
     report("t", "dee", "READ 300 1 9, SAW 310 1 -, END")
     expect send("watcher", "WATCH t 1") == """
       OK
@@ -643,9 +656,9 @@ test "a watcher that hasn't been sent DONE goes on to a newcomer's violations" {
   with_server(() => {
     expect ask("CREATE t ann\nWATCH t") == "OK / OK"
     expect send("adder", "ADD t bob 50") == "OK"
-    _ = send("ann", "JOIN t ann\n{ann_writes}\nEND")
+    report("t", "ann", "{ann_writes}, END")
     expect receive("engineer") == ""
-    _ = send("bob", "JOIN t bob\n{bob_reads}\nEND")
+    report("t", "bob", "{bob_reads}, END")
     expect receive("engineer") == "{stale_read}\nDONE checked=1 violations=1"
   })
 }
@@ -663,17 +676,19 @@ test "when two engineers add the same client at once, one succeeds, and its time
 
 test "when an ADD races with the check of a read, the read waits or the ADD is refused" {
   with_server(() => {
-    _ = send("ann", "CREATE t ann\nJOIN t ann\nREAD 10 1 7\nSAW 20 1 -")
-    (_, reply) = simulate(
+    expect ask("CREATE t ann") == "OK"
+    report_and_stay("t", "ann", "READ 10 1 7, SAW 20 1 -")
+    (ended, reply) = simulate(
       only: [],
       () => tasks.all(() => send("ann", "END"), () => send("adder", "ADD t cy 20")),
     )
+    expect ended == "OK 3"
     wait(2s)
     if reply == "OK" {
-      expect summary("engineer") == "RUNNING checked=0 violations=0"
+      expect summary() == "RUNNING checked=0 violations=0"
     } else {
       expect reply.starts_with("ERR too_late ")
-      expect summary("engineer") == "DONE checked=1 violations=0"
+      expect summary() == "DONE checked=1 violations=0"
     }
   })
 }
@@ -681,7 +696,8 @@ test "when an ADD races with the check of a read, the read waits or the ADD is r
 // This runs many times, with a crash, a power loss or a disk fault at each step in turn.
 test "whatever fails, an acknowledged ADD is kept, and the run's other clients stay as they were" {
   with_server(() => {
-    _ = send("ann", "CREATE t ann\nJOIN t ann\nREAD 10 1 7\nSAW 20 1 -\nEND")
+    expect send("creator", "CREATE t ann") == "OK"
+    report("t", "ann", "READ 10 1 7, SAW 20 1 -, END")
     reply = simulate(() => send("adder", "ADD t cy 200"))
     wait(2s)
 
