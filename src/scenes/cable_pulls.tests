@@ -166,3 +166,16 @@ test "a pull is pending while an earlier read waits for a write's outcome" {
       """
   })
 }
+
+test "only an END gets a client past the last moment on the clock" {
+  last = Int.max_value()
+  with_server(() => {
+    expect ask("CREATE t ann\nPULL t p {last}") == "OK / OK"
+    report("t", "ann", "WRITE 0 0 {last}, WROTE 0 0")
+    report("t", "ann", "READ {last} {last} {last}, SAW {last} {last} -, TICK {last}")
+    expect ask("PULLS t") == "OK 2 / RUNNING checked=0 violations=0 / p time={last} pending"
+    report("t", "ann", "END")
+    expect ask("LOSSES t") == "OK 1 / ann:0 block={last} violations=1 first=1 after=p"
+    expect refusal("adder", "ADD t cy {last}") == "too_late"
+  })
+}

@@ -20,6 +20,17 @@ test "a line that a pulled cable cut short isn't a report" {
   })
 }
 
+test "a line that isn't finished in 30 seconds gets its connection closed, with no reply" {
+  with_server(() => {
+    expect send("ann", "CREATE t ann\nJOIN t ann") == "OK\nOK 0"
+    waiting = write_bytes("ann", "TICK 12", 29s)
+    expect waiting.bytes().is_empty() and not waiting.is_closed()
+    ending = write_bytes("ann", "", 2s)
+    expect ending.bytes().is_empty() and ending.is_closed()
+    expect send("ann again", "JOIN t ann") == "OK 0"
+  })
+}
+
 test "a shutdown doesn't wait for an idle connection or a watcher" {
   with_server(() => {
     expect send("engineer", "RUNS") == "OK 0"

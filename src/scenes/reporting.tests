@@ -96,6 +96,20 @@ test "a client that pads its writes' numbers is refused, and its storage isn't a
   })
 }
 
+test "other numbers may have leading zeros, but a tag with one is nobody's" {
+  with_server(() => {
+    expect ask("CREATE t ann") == "OK"
+    reports = "WRITE 1 1 7\nWROTE 2 01\nREAD 03 002 007\nSAW 4 2 ann:01\nEND"
+    expect send("ann", "JOIN t ann\n{reports}") == "OK 0\nOK 1\nOK 2\nOK 3\nOK 4\nOK 5"
+    expect send("watcher", "WATCH t") == """
+      OK
+      VIOLATION 1 impossible operations=1 ann:2 saw ann:01 in block 7, which nobody had begun to write
+        ann:2 READ block=7 start=3 end=4 SAW ann:01
+      DONE checked=1 violations=1
+      """
+  })
+}
+
 // ## Faults
 
 test "a report that can't be saved isn't acknowledged, and can be sent again" {

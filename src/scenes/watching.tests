@@ -83,6 +83,20 @@ test "clients that report at the same time get the same verdict in any order" {
   })
 }
 
+test "reads that end together are judged by client name, byte by byte, and then by number" {
+  with_server(() => {
+    expect ask("CREATE t ann Zed") == "OK"
+    report("t", "ann", "READ 1 9 7, READ 1 10 7, SAW 5 10 junk, SAW 5 9 junk, END")
+    report("t", "Zed", "READ 2 1 7, SAW 5 1 junk, END")
+    headings = send("watcher", "WATCH t").lines().filter(it => it.starts_with("VIOLATION "))
+    expect headings.map(it => it.cut_text(" saw ").0) == [
+      "VIOLATION 1 impossible operations=1 Zed:1",
+      "VIOLATION 2 impossible operations=1 ann:9",
+      "VIOLATION 3 impossible operations=1 ann:10",
+    ]
+  })
+}
+
 // ## Abandoned clients
 
 test "a run waits for a silent client until it's abandoned, and then hears no more from it" {
@@ -98,6 +112,19 @@ test "a run waits for a silent client until it's abandoned, and then hears no mo
     expect refusal("ann", "WRITE 45 3 7") == "abandoned"
     expect refusal("a", "ABANDON t bob") == "ended"
     expect refusal("b", "ABANDON t cy") == "no_client"
+  })
+}
+
+test "a client is abandoned only once, and can then still join, but not end" {
+  with_server(() => {
+    expect ask("CREATE t ann") == "OK"
+    report("t", "ann", "WRITE 1 1 7")
+    expect ask("ABANDON t ann") == "OK"
+    expect refusal("again", "ABANDON t ann") == "abandoned"
+    expect send("ann", "JOIN t ann") == "OK 1"
+    expect refusal("ann", "END") == "abandoned"
+    expect ask("STATUS t")
+      == "OK 2 / DONE checked=0 violations=0 / ann abandoned time=1 reports=1 open=0"
   })
 }
 
