@@ -3,7 +3,7 @@ import ./checker
 import ./connections { Counter }
 import ./history { Name }
 import ./protocol
-import ./reports
+import ./reports { Session }
 import ./state { State }
 
 // Returns a State with one run, named "t".
@@ -13,10 +13,15 @@ pub fn new_run(clients: [Name]) -> State {
   state
 }
 
+// Joins as if on a new connection.
+pub fn join(edit state: State, run: Name, client: Name) -> Session {
+  var counter = Counter(state)
+  reports.join(edit state, run, client, counter.next_number()).0
+}
+
 // Records a client's reports, which are separated by commas.
 pub fn report(edit state: State, client: Name, lines: Str) {
-  var counter = Counter(state)
-  (session, _) = reports.join(edit state, "t", client, counter.next_number())
+  session = join(edit state, "t", client)
   for line in lines.split(',') {
     _ = reports.record(edit state, session, protocol.parse_report(line))
   }

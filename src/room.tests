@@ -1,35 +1,51 @@
 // Fills a collector whose memory is simulated.
 import random { Rng }
 import ./checker
-import ./connections { Counter }
-import ./helpers { check_all, new_run, report }
+import ./helpers { check_all, join, new_run, report }
 import ./history { Name }
-import ./reports
+import ./reports { Receipt }
 
 const memory_limit = 2_500_000
 
-// Real rows take about this much, if their names are short.
-fn free_bytes(state: State) -> Int { memory_limit - 70 * count_rows(state) }
+// What a row and a check really take, if names are short. These aren't taken from room.stet, whose
+// allowances are what's being tested.
+const real_row_bytes = 70
+const real_check_bytes = 512
 
-// A client, with the reports that haven't been taken yet.
-data Sender { run: Name, name: Name, unsent: List<List<u8>> }
+// An acknowledged write has a row in `writes`, and another in `queue` or `landed`.
+const real_write_bytes = 2 * real_row_bytes
 
-fn Sender.new(run: Name, name: Name, lines: [Text]) -> Sender {
-  Sender { run, name, unsent: lines.map(line => copy line.bytes) }
+fn used_bytes(state: State) -> Int { real_row_bytes * count_rows(state) }
+
+fn free_bytes(state: State) -> Int { memory_limit - used_bytes(state) }
+
+fn bytes_to_check(state: State) -> Int { real_check_bytes * state.queue.size() }
+
+// Joins and sends one batch, at a moment when this many bytes are free.
+fn send_batch(edit state: State, run: Name, client: Name, lines: [Text], free: Size) -> Receipt {
+  session = join(edit state, run, client)
+  batch: List<List<u8>> = lines.map(line => copy line.bytes)
+  reports.record_lines(edit state, session, batch, Memory { free, rows: count_rows(state) })
 }
 
-// Joins, sends a batch and lets the checker catch up. Returns whether any report was taken.
+// A client, with the reports that haven't been taken yet.
+data Sender { run: Name, name: Name, unsent: List<Text> }
+
+fn Sender.new(run: Name, name: Name, take unsent: List<Text>) -> Sender {
+  Sender { run, name, unsent }
+}
+
+// Sends its next batch and lets the checker catch up. Returns whether any report was taken.
 fn Sender.send(edit self, edit state: State, batch_size: Size = 500) -> Bool {
-  var counter = Counter(state)
-  (session, _) = reports.join(edit state, @run, @name, counter.next_number())
-  memory = Memory { free: max(0, free_bytes(state)), rows: count_rows(state) }
-  receipt = reports.record_lines(edit state, session, @unsent.first_items(batch_size), memory)
+  free = max(0, free_bytes(state))
+  receipt = send_batch(edit state, @run, @name, @unsent.first_items(batch_size), free)
   expect receipt.refusal is none | some(:down)
   @unsent.remove_range(0, receipt.counts.size)
 
   // Whatever has been acknowledged can still be checked.
-  expect free_bytes(state) >= 512 * state.queue.size()
-  while checker.has_work(state, session.run) { checker.check(edit state, @run, 2_000) }
+  expect free_bytes(state) >= bytes_to_check(state)
+  run = state.run(@run).id
+  while checker.has_work(state, run) { checker.check(edit state, @run, 2_000) }
   not receipt.counts.is_empty()
 }
 
@@ -59,7 +75,7 @@ fn writes(count: Size, from: Int = 0, overlap: Size = 0) -> List<Text> {
 type Traffic = alone | side_by_side | one_is_silent | one_is_far_ahead | hung_write | stopped_clock
 
 fn endless_run(edit state: State, run: Name, traffic: Traffic) -> List<Sender> {
-  count = memory_limit / 140
+  count = memory_limit / real_write_bytes
   (cy, dee): (List<Text>, List<Text>) = match traffic {
     :alone => (writes(count), ["END"])
     :side_by_side => (writes(count, overlap: 2), writes(count, from: 5, overlap: 2))
@@ -108,26 +124,18 @@ test "runs that wait for nobody leave the reserve alone, however many they are" 
   expect free_bytes(state) > shared_bytes - 20 * bytes_per_report
 }
 
-// Sends one batch, at a moment when this many bytes are free.
-fn send_with_free(edit state: State, free: Size, name: Name, lines: Str) -> reports.Receipt {
-  var counter = Counter(state)
-  (session, _) = reports.join(edit state, "t", name, counter.next_number())
-  batch: List<List<u8>> = lines.split(',').map(line => copy line.bytes)
-  reports.record_lines(edit state, session, batch, Memory { free, rows: count_rows(state) })
-}
-
 test "a loan covers the report that passes the backlog, and lasts until the reserve is whole" {
   var state = new_run(["ann", "bob"])
   report(edit state, "ann", "WRITE 1 1 0, WROTE 20 1, END")
-  lines = "READ 20 1 0, SAW 20 1 -, READ 90 2 0, SAW 91 2 -"
-  receipt = send_with_free(edit state, shared_bytes, "bob", lines)
+  lines: List<Text> = ["READ 20 1 0", "SAW 20 1 -", "READ 90 2 0", "SAW 91 2 -"]
+  receipt = send_batch(edit state, "t", "bob", lines, free: shared_bytes)
   expect receipt.counts == [1, 2, 3] and receipt.refusal == :down
   expect state.loans.all().values().map(it => (it.until, it.reports)) == [(20, 3)]
 
   if each(false, true) {
     state.drop_run("t")
   } else {
-    expect send_with_free(edit state, 2 * shared_bytes, "bob", "SAW 91 2 -").counts == [4]
+    expect send_batch(edit state, "t", "bob", lines[3..], free: 2 * shared_bytes).counts == [4]
   }
 
   expect state.loans.size() == 0
@@ -136,14 +144,14 @@ test "a loan covers the report that passes the backlog, and lasts until the rese
 test "a report that's refused for another reason takes no loan" {
   var state = new_run(["ann", "bob"])
   report(edit state, "ann", "WRITE 1 1 0, WROTE 20 1, END")
-  expect send_with_free(edit state, shared_bytes, "bob", "WROTE 5 1").refusal == :not_open
+  expect send_batch(edit state, "t", "bob", ["WROTE 5 1"], free: shared_bytes).refusal == :not_open
   expect state.loans.size() == 0
 }
 
 test "rows that were added after the memory was measured count against it" {
   var state = new_run(["ann", "bob"])
   memory = Memory { free: shared_bytes + 100_000, rows: 0 }
-  (session, _) = reports.join(edit state, "t", "bob", 1)
+  session = join(edit state, "t", "bob")
   report(edit state, "ann", "{writes(500).join(",")}, END")
   report(edit state, "bob", "TICK 9000")
   check_all(edit state)
@@ -156,7 +164,7 @@ test "with no memory at all, a client can still end, and settle the writes that 
   report(edit state, "ann", "WRITE 1 1 0, WRITE 1 2 1, READ 2 3 0, SAW 3 3 ann:1, TICK 4")
   line =
     each("WROTE 4 1", "TIMEOUT 4 1", "FAILED 4 1", "TIMEOUT 4 2", "FAILED 4 2", "TICK 5", "END")
-  receipt = send_with_free(edit state, 0, "ann", "{line},WRITE 5 4 0")
+  receipt = send_batch(edit state, "t", "ann", [line, "WRITE 5 4 0"], free: 0)
   expect receipt.counts == [6] and receipt.refusal == :down
 }
 
@@ -165,7 +173,7 @@ test "with no memory at all, an outcome that would add to the backlog has to be 
   report(edit state, "ann", "WRITE 1 1 0, WRITE 1 2 1, READ 2 3 0, SAW 3 3 ann:1, READ 4 4 0")
   report(edit state, "bob", "WRITE 1 1 2, TICK 4")
   (name, line): (Name, Str) = each(("ann", "WROTE 4 2"), ("ann", "SAW 4 4 -"), ("bob", "WROTE 4 1"))
-  expect send_with_free(edit state, 0, name, line).refusal == :down
+  expect send_batch(edit state, "t", name, [line], free: 0).refusal == :down
 }
 
 test "the client that's furthest behind isn't shut out by what its run's others have borrowed" {
@@ -191,10 +199,10 @@ test "a client whose reports free more memory than they take catches up on a res
   var state = new_run(["ann", "bob"])
   report(edit state, "ann", "{writes(2_000).join(",")}, END")
   var unsent = writes(2_000)
-  limit = 70 * count_rows(state) + 512 * state.queue.size() + each(10_000, 100_000)
+  limit = used_bytes(state) + bytes_to_check(state) + each(10_000, 100_000)
   while not unsent.is_empty() {
-    free = limit - 70 * count_rows(state)
-    taken = send_with_free(edit state, free, "bob", unsent.first_items(500).join(",")).counts.size
+    free = limit - used_bytes(state)
+    taken = send_batch(edit state, "t", "bob", unsent.first_items(500), free).counts.size
     expect taken > 0
     unsent.remove_range(0, taken)
     check_all(edit state)
