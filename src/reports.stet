@@ -1,5 +1,5 @@
-// Records what clients report. Whether a report is accepted depends only on that client's earlier
-// reports, and never on another client's.
+// Records what clients report. Whether `record` accepts a report never depends on another client's.
+// Whether there's room for it does, and `record_if_room` asks room.stet that first.
 import ./checker
 import ./history { Kind, Name, Operation, OperationId, OperationNumber, Outcome, Started, Time }
 import ./protocol { Answer, Report }

@@ -1,12 +1,17 @@
-// Checking an operation takes more memory than its report did. So reports are refused while there's
-// still room to check all those that have been acknowledged, and a reserve besides. The reserve is
-// lent to clients that a backlog is waiting for, a part to each, so that none shuts another out.
+// Decides whether there's room for a report. Checking an operation takes more memory than its
+// report did, so free memory is counted in three parts:
+// - What's promised to operations that have been acknowledged, so that they can all be checked.
+// - A reserve. It's lent to clients that a backlog is waiting for, a part to each, so that none
+//   shuts another out.
+// - The rest, which any report may take. Once that's gone, the collector is what README.md calls
+//   full.
 import server/config
+import server/store
 import ./checker
 import ./history { Operation, OperationId, Time }
 import ./protocol { Report }
 import ./reports { Session }
-import ./state { Loan, RunId, State }
+import ./state { RunId, State }
 
 // By measurement, this covers any write, and any violation whose names are short. A violation can
 // hold twelve names, and a large row takes up to twice its size.
@@ -26,54 +31,15 @@ const bytes_per_report = 2 * bytes_per_row + bytes_per_check
 const bytes_to_catch_up = 128
 const shared_bytes = 2 << 20
 
-// For each report that a client is lent room for, it has to leave this much for each rival.
-const bytes_for_rival = 256
+// For each report that a client is lent room for, it has to leave this much for each rival. That's
+// about what it takes itself, since an operation is two reports and is promised one check.
+const bytes_for_rival = bytes_per_check / 2
 
-// How many more bytes the collector could hold, at a moment when it had this many rows.
-pub data Memory { free: Size, rows: Size }
-
-pub fn measure(state: State) -> Memory {
-  var free: Size = 0
-  for bit in reverse 0..48 {
-    if config.has_memory_for_growth(free + (1 << bit)) { free += 1 << bit }
-  }
-
-  Memory { free, rows: count_rows(state) }
-}
-
-// Whether the store may soon refuse any change that isn't marked as one that has to work.
-pub fn Memory.is_full(self) -> Bool { @free == 0 }
-
-fn count_rows(state: State) -> Size {
-  state.open.size()
-    + state.writes.size()
-    + state.queue.size()
-    + state.landed.size()
-    + state.violations.size()
-}
-
-// What's free, apart from what has been promised to operations that were acknowledged. Other
-// changes may have been made since the memory was measured.
-fn Memory.spare(self, state: State) -> Int {
-  free = @free - max(0, count_rows(state) - @rows) * bytes_per_row
-  for_checks = state.queue.size() * bytes_per_check + state.queue.sum_by(it => it.long_names, 0)
-  free - for_checks - state.open.size() * bytes_per_open
-}
-
-// How much more than usual a check may take. The read's own names stand for those in its evidence.
-pub fn bytes_for_long_names(operation: Operation) -> Size {
-  :saw(value) = operation.outcome else return 0
-  longest = max(operation.id.client.size, if value is :tag(tag) { tag.client.size } else { 0 })
-  max(0, longest - max_short_name) * bytes_per_extra_character
-}
+// ## Where the room for a report comes from
 
 // Finds room for a batch of one client's reports.
 pub type Room { memory: Memory, peers: Peers? = none }
 
-// The run's other clients that were behind its backlog when the batch first needed a loan.
-data Peers { count: Size, earliest: Time? }
-
-// Where the room for a report comes from.
 pub type Source = not_needed | plenty | reserve(Loan)
 
 pub fn Room.new(memory: Memory) -> Room { Room { memory } }
@@ -81,35 +47,9 @@ pub fn Room.new(memory: Memory) -> Room { Room { memory } }
 // Returns none if the report has to be refused.
 pub fn Room.find(edit self, state: State, session: Session, report: Report) -> Source? {
   spare = @memory.spare(state) - bytes_per_report
-  if spare >= shared_bytes + state.queue.size() * bytes_to_catch_up { return :plenty }
+  if spare >= reserve_for(state.queue.size()) { return :plenty }
   if is_always_taken(state, session, report) { return :not_needed }
-
-  Session { run, client, .. } = session
-  var loan = state.loans.get((run, client)) else Loan { until: try end_of_backlog(state, run) }
-  time = (try state.clients.get((run, client))).time
-  if time > loan.until { return none }
-
-  // The checks that its reports allowed may have freed all the memory that they took.
-  if spare > loan.spare_before { loan = Loan { until: loan.until, spare_before: spare } }
-
-  peers = @peers else peers_behind(state, session, loan.until)
-  @peers = peers
-
-  // The backlog needs the client that's furthest behind first, so that one needn't share with them.
-  rivals = if peers.earliest is some(earliest) and earliest < time { peers.count } else { 0 }
-  if spare < bytes_to_leave(state, run, loan, rivals) { return none }
-  :reserve(Loan { ..loan, reports: loan.reports + 1 })
-}
-
-// These let checking go on, and add nothing to a backlog. The exception is a write that a read is
-// waiting for, and checking that read makes room for it.
-fn is_always_taken(state: State, session: Session, report: Report) -> Bool {
-  match report {
-    :tick(_) | :end | :finish(_, _, :timed_out | :failed) => true
-    :finish(_, number, :wrote | :saw(_)) => checker.waiting_for(state, session.run)
-      == OperationId { client: session.client, number }
-    :start(_, _, _, _) => false
-  }
+  :reserve(try @borrow(state, session, spare))
 }
 
 // Call this once the report has been recorded.
@@ -123,15 +63,73 @@ pub fn use(edit state: State, session: Session, source: Source) {
   }
 }
 
-// Other runs together are one more rival, but needn't be left more than their part of the reserve.
-fn bytes_to_leave(state: State, run: RunId, loan: Loan, rivals: Size) -> Int {
-  share = loan.reports * bytes_for_rival
-  other_backlogs = state.queue.size() - state.queue.count_under(run)
-  rivals * share + min(share, shared_bytes + other_backlogs * bytes_to_catch_up)
+fn reserve_for(queued_operations: Int) -> Int {
+  shared_bytes + queued_operations * bytes_to_catch_up
+}
+
+// These let checking go on, and add nothing to a backlog. The exception is a write that a read is
+// waiting for, and checking that read makes room for it.
+fn is_always_taken(state: State, session: Session, report: Report) -> Bool {
+  match report {
+    :tick(_) | :end | :finish(_, _, :timed_out | :failed) => true
+    :finish(_, number, :wrote | :saw(_)) => checker.waiting_for(state, session.run)
+      == OperationId { client: session.client, number }
+    :start(_, _, _, _) => false
+  }
+}
+
+// ## Lending the reserve
+
+// Lets a client catch up when memory is short, as far as its run's backlog went when it began to.
+// Without that limit it would go on for ever, since its own reports add to the backlog. Loans are
+// saved, or each restart would let a client take its part again.
+pub data Loan {
+  until: Time,
+  reports: Size = 0,      // how many it has been lent room for
+  spare_before: Int = 0,  // the bytes that were to spare before those
+}
+
+// Returns the client's loan with one more report on it. That's none if it may borrow no more.
+fn Room.borrow(edit self, state: State, session: Session, spare: Int) -> Loan? {
+  loan = (try current_loan(state, session)).reset_if_repaid(spare)
+  time = (try state.clients.get((session.run, session.client))).time
+  if time > loan.until { return none }
+
+  rivals = @peers_for_batch(state, session, loan.until).rivals_of(time)
+  if spare < bytes_to_leave(state, session.run, loan, rivals) { return none }
+  Loan { ..loan, reports: loan.reports + 1 }
+}
+
+// A client that has no loan gets a new one, if its run has a backlog.
+fn current_loan(state: State, session: Session) -> Loan? {
+  if state.loans.get((session.run, session.client)) is some(loan) { return loan }
+  Loan { until: try end_of_backlog(state, session.run) }
 }
 
 fn end_of_backlog(state: State, run: RunId) -> Time? {
   (try state.queue.all().under(run).reversed().limit(1).keys().pop()).1
+}
+
+// The checks that its reports allowed may have freed all the memory that they took.
+fn Loan.reset_if_repaid(self, spare: Int) -> Loan {
+  if spare > @spare_before { Loan { until: @until, spare_before: spare } } else { self }
+}
+
+// Other runs together are one more rival, but needn't be left more than their part of the reserve.
+fn bytes_to_leave(state: State, run: RunId, loan: Loan, rivals: Size) -> Int {
+  share = loan.reports * bytes_for_rival
+  other_backlogs = state.queue.size() - state.queue.count_under(run)
+  rivals * share + min(share, reserve_for(other_backlogs))
+}
+
+// The run's other clients that are behind its backlog, and so may need the reserve too.
+data Peers { count: Size, earliest: Time? }
+
+// A run may have 1,000 clients, so they're looked at only when the batch first needs a loan.
+fn Room.peers_for_batch(edit self, state: State, session: Session, until: Time) -> Peers {
+  peers = @peers else peers_behind(state, session, until)
+  @peers = peers
+  peers
 }
 
 fn peers_behind(state: State, session: Session, until: Time) -> Peers {
@@ -143,3 +141,73 @@ fn peers_behind(state: State, session: Session, until: Time) -> Peers {
 
   Peers { count: times.size, earliest: times.min() }
 }
+
+// How many of them a client that has got to this time has to share with. The backlog needs the one
+// that's furthest behind first, so that one has no rivals.
+fn Peers.rivals_of(self, time: Time) -> Size {
+  if @earliest is some(earliest) and earliest < time { @count } else { 0 }
+}
+
+// ## What's free, and what's promised
+
+// How many more bytes the collector could hold, at a moment when it had this many rows.
+pub data Memory { free: Size, rows: Size }
+
+pub fn measure(state: State) -> Memory {
+  Memory { free: largest_growth(), rows: count_rows(state) }
+}
+
+// The runtime only says whether a given number of bytes would fit. So this is a binary search for
+// the most that would, which settles one bit at a time, from 128 TB down.
+fn largest_growth() -> Size {
+  var fits: Size = 0
+  for bit in reverse 0..48 {
+    if config.has_memory_for_growth(fits + (1 << bit)) { fits += 1 << bit }
+  }
+
+  fits
+}
+
+// Whether even the reserve and what was promised are gone, which is well past being full. The store
+// may then soon refuse any change that isn't marked as one that has to work.
+pub fn Memory.is_exhausted(self) -> Bool { @free == 0 }
+
+// What's free, apart from what has been promised to operations that were acknowledged. Other
+// changes may have been made since the memory was measured.
+fn Memory.spare(self, state: State) -> Int {
+  free = @free - max(0, count_rows(state) - @rows) * bytes_per_row
+  for_long_names = state.queue.sum_by(it => it.long_names, whole_queue)
+  for_checks = state.queue.size() * bytes_per_check + for_long_names
+  free - for_checks - state.open.size() * bytes_per_open
+}
+
+fn count_rows(state: State) -> Size {
+  state.open.size()
+    + state.writes.size()
+    + state.queue.size()
+    + state.landed.size()
+    + state.violations.size()
+}
+
+// How much more than usual a check may take. The read's own names stand for those in its evidence.
+fn bytes_for_long_names(operation: Operation) -> Size {
+  :saw(value) = operation.outcome else return 0
+  longest = max(operation.id.client.size, if value is :tag(tag) { tag.client.size } else { 0 })
+  max(0, longest - max_short_name) * bytes_per_extra_character
+}
+
+// Keeps the total of `bytes_for_long_names` over the queue. An index has a total for each of its
+// keys, so this one puts every amount under the same key.
+pub data QueueIndexes { long_names: store.Index<Int> }
+
+const whole_queue = 0
+
+pub QueueIndexes is store.Indexes<(RunId, Time, OperationId), Operation> {
+  fn add_keys(edit self, _key: (RunId, Time, OperationId), operation: Operation) {
+    bytes = bytes_for_long_names(operation)
+    if bytes > 0 { @long_names.add_amount(whole_queue, bytes) }
+  }
+}
+
+pub type QueueTable =
+  store.Table<(RunId, Time, OperationId), Operation, store.InMemory, QueueIndexes>

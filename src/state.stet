@@ -7,7 +7,7 @@ import ./completeness
 import ./history { Block, Name, Operation, OperationId, OperationNumber, Started, Time }
 import ./landed { Landed }
 import ./rejection { Rejection }
-import ./room
+import ./room { Loan, QueueTable }
 import ./timing
 import ./validity { is_valid }
 import ./violation { Violation }
@@ -24,14 +24,6 @@ pub data Run {
   reads_checked: Size = 0,
   reads_unjudged: Size = 0,  // They fit, if an abandoned client made a write that it didn't report.
   has_forgotten_reads: Bool = false,  // Once it's known. Ask `is_too_old`.
-}
-
-// Lets a client catch up when memory is short, as far as its run's backlog went when it began to.
-// Without that limit it would go on for ever, since its own reports add to the backlog.
-pub data Loan {
-  until: Time,
-  reports: Size = 0,      // how many it has been lent room for
-  spare_before: Int = 0,  // the bytes that were to spare before those
 }
 
 // Stands for a run and a block in the index, since a proof can't follow a range of keys that have
@@ -67,19 +59,6 @@ pub LandedIndexes is store.Indexes<(RunId, OperationId), Landed> {
 }
 
 pub type LandedTable = store.Table<(RunId, OperationId), Landed, store.InMemory, LandedIndexes>
-
-// This has the one key 0, under which it adds up what `room.bytes_for_long_names` gives.
-pub data QueueIndexes { long_names: store.Index<Int> }
-
-pub QueueIndexes is store.Indexes<(RunId, Time, OperationId), Operation> {
-  fn add_keys(edit self, _key: (RunId, Time, OperationId), operation: Operation) {
-    bytes = room.bytes_for_long_names(operation)
-    if bytes > 0 { @long_names.add_amount(0, bytes) }
-  }
-}
-
-pub type QueueTable =
-  store.Table<(RunId, Time, OperationId), Operation, store.InMemory, QueueIndexes>
 
 pub data State {
   runs_created: Size = 0,

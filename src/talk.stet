@@ -112,7 +112,7 @@ fn collect_reports(edit connection: listener.Connection, number: Size, run: Name
     lines = read_batch(edit connection)
     memory = room.measure(database.state())
     receipt = database.change(rules.no_caller(), (state, tx) => {
-      if memory.is_full() { tx.allow_when_full() }  // Any that needs room is refused below.
+      if memory.is_exhausted() { tx.allow_when_full() }  // Any that needs room is refused below.
       reports.record_lines(edit state, session, lines, memory)
     })
 
