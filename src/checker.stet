@@ -4,6 +4,7 @@
 // that have been checked, which changes no verdict, but never before a read.
 import ./client
 import ./completeness { is_accepted, is_dealt_with, keeps_accepted, skips_nothing }
+import ./early_builds
 import ./history { Name, Operation, OperationId, Time }
 import ./landed { Landed }
 import ./search { find_missed_write }
@@ -48,23 +49,14 @@ pub fn has_checked_through(state: State, run: RunId, moment: Time) -> Bool {
     and client.is_before(moment, next_in_queue(state, run)?.end)
 }
 
-// Returns the end of the last read that has been judged. Earlier builds didn't save that, so for
-// their reads it's the latest that it can have been.
-pub fn judged_through(state: State, run: Run) -> Time? {
+// Returns the end of the last read that has been judged. No client can be added at or before it.
+pub fn cutoff(state: State, run: Run) -> Time? {
   claim if state.judged_through.row(run.id) is some(end) { result == end }
   claim if is_valid(state) and validity.was_created(state, run.id) and result is some(end) {
     validity.is_settled(state, run.id, end)
   }
 
-  if state.judged_through.get(run.id) is some(end) { return end }
-  if run.reads_checked == 0 and run.reads_unjudged == 0 { return none }
-
-  // A client reported the read, every client was past it, and nothing in the queue ended earlier.
-  clients = state.clients.all().under(run.id).values()
-  var latest: Int = try clients.filter(it => it.last_started is not none).map(it => it.time).max()
-  if horizon(state, run.id) is some(time) { latest = min(latest, time - 1) }
-  if next_in_queue(state, run.id) is some(next) { latest = min(latest, next.end) }
-  Time.of(latest)
+  state.judged_through.get(run.id) else early_builds.estimate_cutoff(state, run)
 }
 
 // The open write, if there is one, whose outcome the next check needs.
@@ -88,7 +80,7 @@ pub fn check(edit state: State, name: Name, limit: Size) {
 
   var run = state.run(name), comparisons = 0
   spec id = run.id
-  run.has_forgotten_reads = state.is_too_old(run)
+  early_builds.mark_if_too_old(state, edit run)
   reported_until = horizon(state, run.id)
   for done in 0..limit {
     invariant if done == 0 {
@@ -137,7 +129,8 @@ spec fn checks_in_full(before: State, after: State) -> Bool {
     and timing.closes_judged_reads(before, after)
 }
 
-fn horizon(state: State, run: RunId) -> Time? {
+// Returns the first moment that some client hasn't reported past, or none if all have ended.
+pub fn horizon(state: State, run: RunId) -> Time? {
   claim every moment: Time {
     client.is_before(moment, result) == timing.all_are_past(state, run, moment)
   }
@@ -151,7 +144,7 @@ spec fn is_queue_empty(state: State, run: RunId) -> Bool {
   }
 }
 
-fn next_in_queue(state: State, run: RunId) -> Operation? {
+pub fn next_in_queue(state: State, run: RunId) -> Operation? {
   claim (result is none) == is_queue_empty(state, run)
   claim if result is some(next) {
     any first: (RunId, Time, OperationId) {

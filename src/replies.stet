@@ -2,6 +2,7 @@
 import ./census
 import ./checker
 import ./client { Client }
+import ./early_builds
 import ./fates { Fate }
 import ./history { Name, Operation }
 import ./losses
@@ -54,7 +55,8 @@ pub fn list_losses(state: State, name: Name) -> Text {
 }
 
 pub fn list_pulls(state: State, name: Name) -> Text {
-  run = state.run_in_full(name)
+  run = state.run(name)
+  early_builds.refuse_if_too_old(state, run)
   timeline = pulls.in_order(state, run.id)
   findings = census.findings_of(state, run.id)
   blocks = findings.chunks_by(finding => finding.block)
@@ -75,12 +77,13 @@ pub fn list_pulls(state: State, name: Name) -> Text {
 }
 
 pub fn list_unread(state: State, run_name: Name, name: Name) -> Text {
-  run = state.run_in_full(run_name).id
-  timeline = pulls.in_order(state, run)
+  run = state.run(run_name)
+  early_builds.refuse_if_too_old(state, run)
+  timeline = pulls.in_order(state, run.id)
   at = timeline.find_where(pull => pull.name == name) else fail Rejection.no_pull
-  if not checker.has_checked_through(state, run, timeline[at].time) { fail Rejection.pending }
+  if not checker.has_checked_through(state, run.id, timeline[at].time) { fail Rejection.pending }
 
-  findings = census.findings_of(state, run)
+  findings = census.findings_of(state, run.id)
   unread = census.unread(findings.chunks_by(finding => finding.block), timeline, at)
   var text = "OK {unread.size}\n"
   for block in unread { text.add("{block}\n") }

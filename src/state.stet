@@ -4,6 +4,7 @@ import server/store
 import ./checker
 import ./client { Client, Status }
 import ./completeness
+import ./early_builds
 import ./history { Block, Name, Operation, OperationId, OperationNumber, Started, Time }
 import ./landed { Landed }
 import ./rejection { Rejection }
@@ -23,7 +24,7 @@ pub data Run {
   id: RunId,
   reads_checked: Size = 0,
   reads_unjudged: Size = 0,  // They fit, if an abandoned client made a write that it didn't report.
-  has_forgotten_reads: Bool = false,  // Once it's known. Ask `is_too_old`.
+  has_forgotten_reads: Bool = false,  // Only early_builds.stet reads or sets this.
 }
 
 // Stands for a run and a block in the index, since a proof can't follow a range of keys that have
@@ -41,7 +42,7 @@ pub data LandedIndexes {
   lasting_until: store.Index<(Place, Int)>,
   brief_until: store.Index<(Place, Int)>,
   brief_landed_by: store.Index<(Place, Int)>,
-  unreported: store.Index<RunId>,
+  unreported: store.Index<RunId>,  // Only early_builds.stet uses this.
 }
 
 pub LandedIndexes is store.Indexes<(RunId, OperationId), Landed> {
@@ -73,7 +74,7 @@ pub data State {
   landed: LandedTable = store.Table(),
   // A run's violations are numbered from 1.
   violations: store.Table<(RunId, Size), Violation> = store.Table(),
-  // The end of the last read that has been judged. No client can be added at or before it.
+  // Each run's cutoff. An early build didn't save it, so ask `checker.cutoff`.
   judged_through: store.Table<RunId, Time> = store.Table(),
   // When engineers pulled cables. The checker never reads these.
   pulls: store.Table<(RunId, Name), Time> = store.Table(),
@@ -209,20 +210,6 @@ pub fn State.create_run(edit self, name: Name, clients: [Name]) {
 
 pub fn State.run(self, name: Name) -> Run { @runs.get(name) else fail Rejection.no_run }
 
-// Whether an early build counted unjudged reads without saving what they saw. Since then, each has
-// left its write in `landed`. One of those would hide the gap, so the checker saves this first.
-pub fn State.is_too_old(self, run: Run) -> Bool {
-  run.has_forgotten_reads
-    or (run.reads_unjudged > 0 and @landed.count_by(it => it.unreported, run.id) == 0)
-}
-
-// Returns the run, for a job that needs to know all that its reads have shown.
-pub fn State.run_in_full(self, name: Name) -> Run {
-  run = @run(name)
-  if @is_too_old(run) { fail Rejection.too_old }
-  run
-}
-
 // Adds a client whose reports begin at `time`. A verdict is never changed, so that has to be after
 // every read that has been judged.
 pub fn State.add_client(edit self, run_name: Name, name: Name, time: Time) {
@@ -243,20 +230,19 @@ pub fn State.add_client(edit self, run_name: Name, name: Name, time: Time) {
   // Nothing else gets it refused.
   claim if (old @runs).row(run_name) is some(run) {
     succeeds
-      == (not (old self).is_too_old(run)
+      == (not early_builds.is_too_old(old self, run)
         and (old @clients).row((run.id, name)) is none
         and (old @clients).count_in(:under(run.id)) < 1_000
-        and not (checker.judged_through(old self, run) is some(end) and time <= end))
+        and not (checker.cutoff(old self, run) is some(end) and time <= end))
   }
 
-  run = @run_in_full(run_name)
+  run = @run(run_name)
+  early_builds.refuse_if_too_old(self, run)
   if @clients.has((run.id, name)) { fail Rejection.client_exists }
   if @clients.count_under(run.id) >= max_clients_per_run { fail Rejection.too_many_clients }
-  if checker.judged_through(self, run) is some(judged) {
-    if time <= judged { fail Rejection.too_late }
-
-    // If this was worked out from the clients' times, the newcomer's reports would push it later.
-    @judged_through.put(run.id, judged)
+  if checker.cutoff(self, run) is some(cutoff) {
+    if time <= cutoff { fail Rejection.too_late }
+    @judged_through.put(run.id, cutoff)  // It may have been an estimate, which mustn't move later.
   }
 
   @clients.insert((run.id, name), Client(time))
