@@ -8,8 +8,10 @@ import ./violation { Violation, is_overtaken }
 
 type Key = (RunId, OperationId)
 
-// `seen` is none if the read found a blank. Of several writes, this names the one with the earliest
-// `held_until`, and ties go by their ids.
+// A blank counts as a value that landed, and was last shown, just before the clock's first moment.
+const before_any_write = -1
+
+// `seen` is none if the read found a blank. Of several writes, `is_named_before` chooses one.
 pub fn find_missed_write(
   state: State,
   run: RunId,
@@ -35,7 +37,7 @@ pub fn find_missed_write(
 
   lasting = find_lasting(state, run, read, seen, edit comparisons)
   brief = find_brief(state, run, read, seen, edit comparisons)
-  newer = if brief is some(it) and comes_first(it, lasting) { it } else { try lasting }
+  newer = if brief is some(it) and is_named_before(it, lasting) { it } else { try lasting }
   violation.missed_write(read, seen, newer)
 }
 
@@ -91,9 +93,12 @@ fn next_lasting(state: State, run: RunId, block: Block, moment: Int) -> Landed? 
   next
 }
 
-// A write that was missed was on the block after the one that was seen, and landed before the read
-// began. Very many that hung may fit either half of that. So this takes turns in the order of each,
-// and stops as soon as one of them has the answer.
+// A missed write was on the block after the one that was seen, and landed before the read began.
+// There's an index in the order of each of those times, and either holds every missed write. But
+// either may also hold very many that merely hung. So this takes a row from each in turn, and stops
+// as soon as one of them gives the answer:
+// - In order of `held_until`, the first missed write is the one to name.
+// - In order of `landed_by`, it takes the whole scan to know which that is.
 fn find_brief(
   state: State,
   run: RunId,
@@ -113,57 +118,81 @@ fn find_brief(
     }
   }
 
-  (at, since, until) = (place(run, read.block), seen?.landed_by() else -1, read.start - 1)
-  var by_age = brief_until(state.landed, at, since, until), first: Landed? = none
-  prove has_all_missed(by_age, state, run, read, seen) by {
-    prove every key: Key {
-      if is_missed_brief(state, run, read, seen, key) {
-        by_age.rows_left().get(key) == state.landed.row(key)
-      }
-    } by {
-      brief_until_has(state.landed, since, until, key)
-    }
-  }
-
-  // A good read moves `last_shown` up to its start, so no other good read goes over these again.
-  by_landing = brief_landed_by(state.landed, at, last_shown(seen) - 1, until)
-  prove if is_searchable(state, run, seen) {
-    has_all_missed(by_landing, state, run, read, seen)
-  } by {
-    prove every key: Key {
-      if is_missed_brief(state, run, read, seen, key) {
-        by_landing.rows_left().get(key) == state.landed.row(key)
-      }
-    } by {
-      brief_landed_by_has(state.landed, last_shown(seen) - 1, until, key)
-    }
-  }
-
-  spec plan = by_age.plan
-  for row in take by_landing {
-    invariant identical(by_age.plan, plan) and has_all_missed(by_age, state, run, read, seen)
-    invariant if first is some(newer) {
+  at = place(run, read.block)
+  var by_held_until = suspects_by_held_until(state, run, at, read, seen), to_name: Landed? = none
+  for row in suspects_by_landed_by(state, run, at, read, seen) {
+    invariant is_scan_of(by_held_until, state.landed)
+      and has_all_missed(by_held_until, state, run, read, seen)
+    invariant if to_name is some(newer) {
       has_landed(state, run, newer) and is_overtaken(read, seen, newer)
     } else {
       if is_searchable(state, run, seen) { has_all_missed(_rest, state, run, read, seen) }
     }
 
     comparisons += 2
-    oldest = try by_age.next()
-    prove state.landed.row(oldest.key()) == some(oldest.value())
-    if oldest.key().0 != run or row.key().0 != run { panic("no place is shared") }
-    if is_missed(read, seen, oldest.value()) { return oldest.value() }
+    next_held = try by_held_until.next()
+    if next_held.key().0 != run or row.key().0 != run { panic("two runs share a place") }
+    if is_missed(read, seen, next_held.value()) { return next_held.value() }
 
     newer = row.value()
-    if comes_first(newer, first) and is_missed(read, seen, newer) { first = newer }
+    if is_named_before(newer, to_name) and is_missed(read, seen, newer) { to_name = newer }
   }
 
-  first
+  to_name
+}
+
+// The block's brief tags that were there after `seen` had landed, up to the read's start.
+fn suspects_by_held_until(
+  state: State,
+  run: RunId,
+  at: Place,
+  read: Operation,
+  seen: Landed?,
+) -> Scan {
+  proved require at == place(run, read.block)
+  claim is_scan_of(result, state.landed) and has_all_missed(result, state, run, read, seen)
+
+  (after, through) = (seen?.landed_by() else before_any_write, read.start - 1)
+  scan = brief_until(state.landed, at, after, through)
+  prove every key: Key {
+    if is_missed_brief(state, run, read, seen, key) {
+      scan.rows_left().get(key) == state.landed.row(key)
+    }
+  } by {
+    brief_until_has(state.landed, after, through, key)
+  }
+
+  scan
+}
+
+// The block's brief tags that landed from when `seen` was last shown, up to the read's start. A
+// good read moves `last_shown` up to its start, so no other good read goes over these again.
+fn suspects_by_landed_by(
+  state: State,
+  run: RunId,
+  at: Place,
+  read: Operation,
+  seen: Landed?,
+) -> Scan {
+  proved require at == place(run, read.block)
+  claim if is_searchable(state, run, seen) { has_all_missed(result, state, run, read, seen) }
+
+  (after, through) = (last_shown(seen) - 1, read.start - 1)
+  scan = brief_landed_by(state.landed, at, after, through)
+  prove every key: Key {
+    if is_searchable(state, run, seen) and is_missed_brief(state, run, read, seen, key) {
+      scan.rows_left().get(key) == state.landed.row(key)
+    }
+  } by {
+    brief_landed_by_has(state.landed, after, through, key)
+  }
+
+  scan
 }
 
 // No write that replaced the one that was seen can have landed before this.
 fn last_shown(seen: Landed?) -> Int {
-  if seen is some(older) { max(older.landed_by(), older.held_until()) } else { -1 }
+  if seen is some(older) { max(older.landed_by(), older.held_until()) } else { before_any_write }
 }
 
 fn is_missed(read: Operation, seen: Landed?, newer: Landed) -> Bool {
@@ -173,24 +202,25 @@ fn is_missed(read: Operation, seen: Landed?, newer: Landed) -> Bool {
   newer.landed_by() < read.start and violation.missed_write(read, seen, newer) is not none
 }
 
-fn comes_first(one: Landed, rival: Landed?) -> Bool {
+// Of two missed writes, the one with the earlier `held_until` is named, and ties go by their ids.
+fn is_named_before(one: Landed, rival: Landed?) -> Bool {
   other = rival else return true
   (one.held_until(), one.write.id) < (other.held_until(), other.write.id)
 }
 
-// ## Walks through a block's tags, in the order of an index
+// ## Scans of a block's tags, in the order of an index
 
-type Walk = store.Iter<Key, Landed, store.InMemory, store.ByIndex<(Place, Int)>>
+type Scan = store.Iter<Key, Landed, store.InMemory, store.ByIndex<(Place, Int)>>
 
-fn lasting_until(table: LandedTable, at: Place, after: Int, through: Int) -> Walk {
+fn lasting_until(table: LandedTable, at: Place, after: Int, through: Int) -> Scan {
   table.all_by(it => it.lasting_until).after((at, after)).through((at, through))
 }
 
-fn brief_until(table: LandedTable, at: Place, after: Int, through: Int) -> Walk {
+fn brief_until(table: LandedTable, at: Place, after: Int, through: Int) -> Scan {
   table.all_by(it => it.brief_until).after((at, after)).through((at, through))
 }
 
-fn brief_landed_by(table: LandedTable, at: Place, after: Int, through: Int) -> Walk {
+fn brief_landed_by(table: LandedTable, at: Place, after: Int, through: Int) -> Scan {
   table.all_by(it => it.brief_landed_by).after((at, after)).through((at, through))
 }
 
@@ -254,9 +284,15 @@ spec fn is_missed_brief(
     and is_overtaken(read, seen, newer)
 }
 
-// Whether the walk has still to reach every brief tag that the read missed.
+spec fn is_scan_of(scan: Scan, table: LandedTable) -> Bool {
+  every key: Key {
+    if scan.rows_left().get(key) is some(row) { table.row(key) == some(row) }
+  }
+}
+
+// Whether the scan has still to reach every brief tag that the read missed.
 spec fn has_all_missed(
-  walk: Walk,
+  scan: Scan,
   state: State,
   run: RunId,
   read: Operation,
@@ -264,7 +300,7 @@ spec fn has_all_missed(
 ) -> Bool {
   every key: Key {
     if is_missed_brief(state, run, read, seen, key) {
-      walk.rows_left().get(key) == state.landed.row(key)
+      scan.rows_left().get(key) == state.landed.row(key)
     }
   }
 }

@@ -96,8 +96,8 @@ fn expect_earliest_is_named(edit rng: Rng) -> Int {
   lines = history_of(stretches, 30, rng.float(), edit rng)
   var choices = 0, comparisons = 0
   _ = before_each_read(lines, (state, read, seen) => {
-    by_age = state.landed.all().values().sorted_by(it => it.held_until())
-    found = by_age.filter_map(newer => violation.missed_write(read, seen, newer))
+    by_held_until = state.landed.all().values().sorted_by(it => it.held_until())
+    found = by_held_until.filter_map(newer => violation.missed_write(read, seen, newer))
     expect find_missed_write(state, RunId(1), read, seen, edit comparisons) == found.first()
     if found.size > 1 { choices += 1 }
   })
