@@ -1,12 +1,13 @@
 // Looks for a write that a read missed, without comparing it with every write to its block.
-import server/store
 import ./history { Block, Operation, OperationId }
 import ./landed { Landed }
-import ./state { LandedTable, Place, RunId, State, no_place_is_shared, place }
+import ./landed_index {
+  Key, LandedTable, Place, Scan, brief_landed_by, brief_landed_by_has, brief_until, brief_until_has,
+  lasting_until, lasting_until_has, no_place_is_shared, place,
+}
+import ./state { RunId, State }
 import ./validity { has_no_contradiction }
 import ./violation { Violation, is_overtaken }
-
-type Key = (RunId, OperationId)
 
 // A blank counts as a value that landed, and was last shown, just before the clock's first moment.
 const before_any_write = -1
@@ -206,49 +207,6 @@ fn is_missed(read: Operation, seen: Landed?, newer: Landed) -> Bool {
 fn is_named_before(one: Landed, rival: Landed?) -> Bool {
   other = rival else return true
   (one.held_until(), one.write.id) < (other.held_until(), other.write.id)
-}
-
-// ## Scans of a block's tags, in the order of an index
-
-type Scan = store.Iter<Key, Landed, store.InMemory, store.ByIndex<(Place, Int)>>
-
-fn lasting_until(table: LandedTable, at: Place, after: Int, through: Int) -> Scan {
-  table.all_by(it => it.lasting_until).after((at, after)).through((at, through))
-}
-
-fn brief_until(table: LandedTable, at: Place, after: Int, through: Int) -> Scan {
-  table.all_by(it => it.brief_until).after((at, after)).through((at, through))
-}
-
-fn brief_landed_by(table: LandedTable, at: Place, after: Int, through: Int) -> Scan {
-  table.all_by(it => it.brief_landed_by).after((at, after)).through((at, through))
-}
-
-proof fn lasting_until_has(table: LandedTable, after: Int, through: Int, key: Key) {
-  claim if table.row(key) is some(row)
-      and row.is_lasting()
-      and after < row.held_until() <= through {
-    lasting_until(table, place(key.0, row.write.block), after, through).rows_left().get(key)
-      == some(row)
-  }
-}
-
-proof fn brief_until_has(table: LandedTable, after: Int, through: Int, key: Key) {
-  claim if table.row(key) is some(row)
-      and not row.is_lasting()
-      and after < row.held_until() <= through {
-    brief_until(table, place(key.0, row.write.block), after, through).rows_left().get(key)
-      == some(row)
-  }
-}
-
-proof fn brief_landed_by_has(table: LandedTable, after: Int, through: Int, key: Key) {
-  claim if table.row(key) is some(row)
-      and not row.is_lasting()
-      and after < row.landed_by() <= through {
-    brief_landed_by(table, place(key.0, row.write.block), after, through).rows_left().get(key)
-      == some(row)
-  }
 }
 
 // ## What the claims above say

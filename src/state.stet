@@ -5,8 +5,8 @@ import ./checker
 import ./client { Client, Status }
 import ./completeness
 import ./early_builds
-import ./history { Block, Name, Operation, OperationId, OperationNumber, Started, Time }
-import ./landed { Landed }
+import ./history { Name, Operation, OperationId, OperationNumber, Started, Time }
+import ./landed_index { LandedTable }
 import ./rejection { Rejection }
 import ./room { Loan, QueueTable }
 import ./timing
@@ -26,40 +26,6 @@ pub data Run {
   reads_unjudged: Size = 0,  // They fit, if an abandoned client made a write that it didn't report.
   has_forgotten_reads: Bool = false,  // Only early_builds.stet reads or sets this.
 }
-
-// Stands for a run and a block in the index, since a proof can't follow a range of keys that have
-// three parts.
-pub type Place = Text
-
-pub fn place(run: RunId, block: Block) -> Place { "{Int(run)}:{block}" }
-
-// A search walks through one place, so no other run or block can slow it down.
-pub proof fn no_place_is_shared(one: (RunId, Block), other: (RunId, Block)) {
-  claim if place(one.0, one.1) == place(other.0, other.1) { one == other }
-}
-
-pub data LandedIndexes {
-  lasting_until: store.Index<(Place, Int)>,
-  brief_until: store.Index<(Place, Int)>,
-  brief_landed_by: store.Index<(Place, Int)>,
-  unreported: store.Index<RunId>,  // Only early_builds.stet uses this.
-}
-
-pub LandedIndexes is store.Indexes<(RunId, OperationId), Landed> {
-  fn add_keys(edit self, key: (RunId, OperationId), row: Landed) {
-    at = place(key.0, row.write.block)
-    if row.is_lasting() {
-      @lasting_until.add((at, row.held_until()))
-    } else {
-      @brief_until.add((at, row.held_until()))
-      @brief_landed_by.add((at, row.landed_by()))
-    }
-
-    if row.write.outcome is :write_unreported { @unreported.add(key.0) }
-  }
-}
-
-pub type LandedTable = store.Table<(RunId, OperationId), Landed, store.InMemory, LandedIndexes>
 
 pub data State {
   runs_created: Size = 0,
