@@ -1,5 +1,6 @@
 import ./helpers { check_all, new_run, report }
 import ./reports
+import ./runs
 
 // Checks what can be checked, and lists each violation's reason and evidence.
 fn verdicts(edit state: State) -> List<Text> {
@@ -160,9 +161,9 @@ test "another run's writes neither convict a read nor hide the write that does" 
   var state = new_run(["ann"])
   report(edit state, "ann", "WRITE 1 1 0, WROTE 2 1, WRITE 6 2 0, WROTE 7 2, END")
   check_all(edit state)
-  state.drop_run("t")  // Its rows stay until they're swept.
+  runs.drop(edit state, "t")  // Its rows stay until they're swept.
 
-  state.create_run("t", ["ann"])
+  runs.create(edit state, "t", ["ann"])
   report(edit state, "ann", "READ 3 1 0, SAW 3 1 -, WRITE 3 2 0, WROTE 4 2")
   report(edit state, "ann", "READ 5 3 0, READ 9 4 0, SAW 9 4 ann:2, SAW 10 3 -, END")
   expect verdicts(edit state) == ["vanished: ann:2 ann:3"]
@@ -179,7 +180,7 @@ test "the end of the last judged read is kept whatever it saw, until the run is 
   report(edit state, "ann", "READ 9 5 0, SAW 10 5 ann:4")  // Ann isn't past this one.
   check_all(edit state)
   expect state.judged_through.all().values() == [6]
-  state.drop_run("t")
-  state.sweep(100)
+  runs.drop(edit state, "t")
+  runs.sweep(edit state, 100)
   expect state.judged_through.size() == 0
 }

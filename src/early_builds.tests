@@ -1,6 +1,7 @@
 // The tests of forgotten reads are in model/upgrades.tests.
 import ./helpers { check_all, new_run, report }
 import ./reports
+import ./runs
 
 // Returns a run as it was saved by a build that didn't keep the end of its last judged read.
 fn older_run(ann: Str, bob: Str) -> State {
@@ -20,17 +21,17 @@ test "a run from an earlier build takes a client after the latest that a judged 
     ("READ 1 1 0, SAW 20 1 -, READ 21 2 0, SAW 25 2 bob:1, END", "WRITE 1 1 0, TICK 90", 26),
   )
   var state = older_run(ann, bob)
-  expect state.add_client("t", "cy", earliest - 1) fails :too_late
-  expect state.add_client("t", "cy", earliest) succeeds
+  expect runs.add_client(edit state, "t", "cy", earliest - 1) fails :too_late
+  expect runs.add_client(edit state, "t", "cy", earliest) succeeds
 
   // The newcomer's reports don't make it too late for another.
   report(edit state, "cy", "WRITE 95 1 1")
-  expect state.add_client("t", "di", earliest) succeeds
+  expect runs.add_client(edit state, "t", "di", earliest) succeeds
 }
 
 test "a run from an earlier build takes a client at any time if it has judged no read" {
   var state = older_run("WRITE 1 1 0, WROTE 20 1, END", "TICK 90, END")
-  expect state.add_client("t", "cy", 0) succeeds
+  expect runs.add_client(edit state, "t", "cy", 0) succeeds
 }
 
 test "a run from an earlier build counts an unjudged read as one that a newcomer has to be past" {
@@ -38,5 +39,5 @@ test "a run from an earlier build counts an unjudged read as one that a newcomer
   reports.abandon(edit state, "t", "bob")
   check_all(edit state)
   state.judged_through.clear()
-  expect state.add_client("t", "cy", 20) fails :too_late
+  expect runs.add_client(edit state, "t", "cy", 20) fails :too_late
 }

@@ -4,12 +4,13 @@ import ./connections { Counter }
 import ./history { Name }
 import ./protocol
 import ./reports { Session }
+import ./runs
 import ./state { State }
 
 // Returns a State with one run, named "t".
 pub fn new_run(clients: [Name]) -> State {
   var state = State {}
-  state.create_run("t", clients) catch e { panic("can't create the run: {e.name}") }
+  runs.create(edit state, "t", clients) catch e { panic("can't create the run: {e.name}") }
   state
 }
 
@@ -29,4 +30,16 @@ pub fn report(edit state: State, client: Name, lines: Str) {
 
 pub fn check_all(edit state: State) {
   while checker.has_work(state, state.run("t").id) { checker.check(edit state, "t", 100) }
+}
+
+// The run has a row in every table.
+pub fn busy_run() -> State {
+  var state = new_run(["ann"])
+  report(
+    edit state,
+    "ann",
+    "WRITE 1 1 0, WROTE 2 1, READ 3 2 0, SAW 4 2 -, READ 5 3 0, READ 5 4 0, SAW 6 4 -",
+  )
+  check_all(edit state)
+  state
 }

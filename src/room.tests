@@ -4,6 +4,7 @@ import ./checker
 import ./helpers { check_all, join, new_run, report }
 import ./history { Name }
 import ./reports { Receipt }
+import ./runs
 
 const memory_limit = 2_500_000
 
@@ -86,7 +87,7 @@ fn endless_run(edit state: State, run: Name, traffic: Traffic) -> List<Sender> {
       (List.filled_by(count, i => i).flat_map(i => ["WRITE 0 {i} 0", "WROTE 0 {i}"]), ["END"])
   }
 
-  state.create_run(run, ["cy", "dee"])
+  runs.create(edit state, run, ["cy", "dee"])
   [Sender(run, "dee", dee), Sender(run, "cy", cy)]
 }
 
@@ -94,7 +95,7 @@ test "clients that were cut off catch up, whatever other runs have sent" {
   set_time_limit(120s)
   (traffic, backlog) = (each(Traffic.all), each(5, 5_000))
   var rng = random.new(u64(Int(traffic) + backlog)), state = State {}
-  state.create_run("t", ["ann", "bob", "bea"])
+  runs.create(edit state, "t", ["ann", "bob", "bea"])
   var senders: List<Sender> = [Sender("t", "ann", writes(backlog, from: 1_000) + ["END"])]
   send_until_stuck(edit state, edit senders, edit rng)
   senders.append(endless_run(edit state, "u", traffic))
@@ -116,7 +117,7 @@ test "clients that were cut off catch up, whatever other runs have sent" {
 test "runs that wait for nobody leave the reserve alone, however many they are" {
   var rng = random.new(1), state = State {}
   for i in 0..20 {
-    state.create_run("u{i}", ["cy"])
+    runs.create(edit state, "u{i}", ["cy"])
     var senders: List<Sender> = [Sender("u{i}", "cy", writes(5_000))]
     send_until_stuck(edit state, edit senders, edit rng)
   }
@@ -133,7 +134,7 @@ test "a loan covers the report that passes the backlog, and lasts until the rese
   expect state.loans.all().values().map(it => (it.until, it.reports)) == [(20, 3)]
 
   if each(false, true) {
-    state.drop_run("t")
+    runs.drop(edit state, "t")
   } else {
     expect send_batch(edit state, "t", "bob", lines[3..], free: 2 * shared_bytes).counts == [4]
   }
@@ -179,7 +180,7 @@ test "with no memory at all, an outcome that would add to the backlog has to be 
 test "the client that's furthest behind isn't shut out by what its run's others have borrowed" {
   var rng = random.new(1), state = State {}
   names: List<Name> = List.filled_by(15, i => "c{i}")
-  state.create_run("t", names + ["bob"])
+  runs.create(edit state, "t", names + ["bob"])
   var senders = List<Sender>(), other_run = endless_run(edit state, "u", each(Traffic.all))
   _ = other_run[0].send(edit state, 4)  // It has a backlog before the collector is full.
   for name in names {

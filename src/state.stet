@@ -1,10 +1,8 @@
 // The saved data, and the rules that every change to it has to follow.
 import server/saved_state
 import server/store
-import ./checker
-import ./client { Client, Status }
+import ./client { Client }
 import ./completeness
-import ./early_builds
 import ./history { Name, Operation, OperationId, OperationNumber, Started, Time }
 import ./landed_index { LandedTable }
 import ./rejection { Rejection }
@@ -12,10 +10,6 @@ import ./room { Loan, QueueTable }
 import ./timing
 import ./validity { is_valid }
 import ./violation { Violation }
-
-const max_runs = 10_000
-const max_clients_per_run = 1_000
-const max_pulls_per_run = 1_000
 
 pub type RunId = distinct Int
 
@@ -51,6 +45,8 @@ pub data State {
 }
 
 pub State is store.Tables
+
+pub fn State.run(self, name: Name) -> Run { @runs.get(name) else fail Rejection.no_run }
 
 pub const database = saved_state.Database<State>.new()
 
@@ -149,119 +145,4 @@ pub spec fn State.extends(self, earlier: State) -> Bool {
     and (every key: (RunId, Size) {
       if earlier.violations.row(key) is some(found) { identical(@violations.row(key), some(found)) }
     })
-}
-
-// Clients are named before they report, since otherwise nobody could tell when all had reported.
-pub fn State.create_run(edit self, name: Name, clients: [Name]) {
-  claim if is_valid(old self) { is_valid(self) }
-
-  if not 1 <= clients.size <= max_clients_per_run or Set.of(clients).size != clients.size {
-    fail Rejection.bad_roster
-  }
-
-  if @runs.has(name) { fail Rejection.run_exists }
-  if @runs.size() >= max_runs { fail Rejection.too_many }
-  @runs_created += 1
-  id = RunId(@runs_created)
-  @runs.insert(name, Run { id })
-  for client in clients {
-    invariant every key: (RunId, Name) {
-      identical(@clients.row(key), (old @clients).row(key))
-        or (key.0 == id and (old @clients).row(key) is none)
-    }
-
-    @clients.insert((id, client), Client())
-  }
-}
-
-pub fn State.run(self, name: Name) -> Run { @runs.get(name) else fail Rejection.no_run }
-
-// Adds a client whose reports begin at `time`. A verdict is never changed, so that has to be after
-// every read that has been judged.
-pub fn State.add_client(edit self, run_name: Name, name: Name, time: Time) {
-  claim if is_valid(old self) { is_valid(self) }
-
-  // It changes no verdict, and none of the clients that there already are.
-  claim identical(self, State { ..old self, clients: @clients, judged_through: @judged_through })
-  claim if fails { identical(self, old self) }
-  claim if succeeds {
-    @runs.row(run_name) is some(run)
-      and (old @clients).row((run.id, name)) is none
-      and @clients.differs_only_at(old @clients, (run.id, name))
-      and @clients.row((run.id, name)) is some(client)
-      and (client.status, client.time, client.reports) == (Status.reporting, time, 0)
-      and client.last_started is none
-  }
-
-  // Nothing else gets it refused.
-  claim if (old @runs).row(run_name) is some(run) {
-    succeeds
-      == (not early_builds.is_too_old(old self, run)
-        and (old @clients).row((run.id, name)) is none
-        and (old @clients).count_in(:under(run.id)) < 1_000
-        and not (checker.cutoff(old self, run) is some(end) and time <= end))
-  }
-
-  run = @run(run_name)
-  early_builds.refuse_if_too_old(self, run)
-  if @clients.has((run.id, name)) { fail Rejection.client_exists }
-  if @clients.count_under(run.id) >= max_clients_per_run { fail Rejection.too_many_clients }
-  if checker.cutoff(self, run) is some(cutoff) {
-    if time <= cutoff { fail Rejection.too_late }
-    @judged_through.put(run.id, cutoff)  // It may have been an estimate, which mustn't move later.
-  }
-
-  @clients.insert((run.id, name), Client(time))
-}
-
-// Adds a pull, or moves the one that has this name.
-pub fn State.record_pull(edit self, run_name: Name, name: Name, time: Time) {
-  claim if is_valid(old self) { is_valid(self) }
-
-  // It changes no verdict, and no other pull.
-  claim identical(self, State { ..old self, pulls: @pulls })
-  claim if fails { identical(self, old self) }
-  claim if succeeds {
-    @runs.row(run_name) is some(run)
-      and @pulls.row((run.id, name)) == time
-      and @pulls.differs_only_at(old @pulls, (run.id, name))
-  }
-
-  run = @run(run_name).id
-  if @pulls.get((run, name)) == time { return }
-  if @pulls.all().under(run).values().has(time) { fail Rejection.same_time }
-  if not @pulls.has((run, name)) and @pulls.count_under(run) >= max_pulls_per_run {
-    fail Rejection.too_many_pulls
-  }
-
-  @pulls.put((run, name), time)
-}
-
-// The name is free at once. A run may have too many rows for one change, so `sweep` removes those.
-pub fn State.drop_run(edit self, name: Name) {
-  claim if is_valid(old self) { is_valid(self) }
-
-  id = @run(name).id
-  @runs.remove(name)
-  _ = @clients.remove_range(:under(id))
-  _ = @pulls.remove_range(:under(id))
-  _ = @loans.remove_range(:under(id))
-  @dropped.insert(id, name)
-}
-
-// Removes at most `limit` rows of a dropped run.
-pub fn State.sweep(edit self, limit: Int) {
-  claim if is_valid(old self) { is_valid(self) }
-
-  run = @dropped.all().limit(1).keys().pop() else return
-  var left = limit
-  left -= @open.remove_range(:under(run), left).size
-  left -= @queue.remove_range(:under(run), left).size
-  left -= @writes.remove_range(:under(run), left).size
-  left -= @landed.remove_range(:under(run), left).size
-  left -= @violations.remove_range(:under(run), left).size
-  if left > 0 {
-    @judged_through.remove(run)
-    @dropped.remove(run)
-  }
 }

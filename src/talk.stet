@@ -8,10 +8,12 @@ import server/rules
 import ./connections { Connections }
 import ./history { Name }
 import ./protocol { Command }
+import ./pulls
 import ./rejection { Rejection }
 import ./replies
 import ./reports
 import ./room
+import ./runs
 import ./state { database, State }
 import ./watch
 
@@ -51,14 +53,17 @@ fn run_commands(edit connection: listener.Connection) {
 fn run_command(edit connection: listener.Connection, number: Size, command: Command) {
   match command {
     :create(run, clients) => {
-      database.change(rules.no_caller(), (state, _) => state.create_run(run, clients))
+      database.change(rules.no_caller(), (state, _) => runs.create(edit state, run, clients))
       connection.send("OK\n")
     }
     :list_runs => connection.send(replies.listing(database.state().runs.all().keys()))
     :status(run) => connection.send(replies.status(database.state(), run))
     :watch(run, after) => watch.follow(edit connection, run, after)
     :add(run, client, time) => {
-      database.change(rules.no_caller(), (state, _) => state.add_client(run, client, time))
+      database.change(rules.no_caller(), (state, _) => {
+        runs.add_client(edit state, run, client, time)
+      })
+
       connection.send("OK\n")
     }
     :abandon(run, client) => {
@@ -72,13 +77,16 @@ fn run_command(edit connection: listener.Connection, number: Size, command: Comm
     :drop(run) => {
       database.change(rules.no_caller(), (state, tx) => {
         tx.allow_when_full()  // This is how room is made.
-        state.drop_run(run)
+        runs.drop(edit state, run)
       })
 
       connection.send("OK\n")
     }
     :pull(run, name, time) => {
-      database.change(rules.no_caller(), (state, _) => state.record_pull(run, name, time))
+      database.change(rules.no_caller(), (state, _) => {
+        pulls.record_pull(edit state, run, name, time)
+      })
+
       connection.send("OK\n")
     }
     :losses(run) => connection.send(survey(state => replies.list_losses(state, run)))

@@ -4,6 +4,7 @@ import tasks
 import server/rules
 import ./checker
 import ./history { Name }
+import ./runs
 import ./state { database, State }
 
 const operations_per_change = 2_000  // Until it's saved, that many violations can take 5 MB.
@@ -51,7 +52,7 @@ fn take_turn(job: Job) {
       :check(name) => if state.runs.has(name) {
         checker.check(edit state, name, operations_per_change)
       }
-      :sweep => state.sweep(rows_per_sweep)
+      :sweep => runs.sweep(edit state, rows_per_sweep)
     }
   })
 }

@@ -2,6 +2,7 @@ import system { FakeDisk }
 import server/saved_state
 import ./protocol { Report }
 import ./reports
+import ./runs
 
 with Fs, Disk, FileInfo, FileControl = FakeDisk.new()
 
@@ -17,7 +18,7 @@ test "whichever runs can't be checked, the rest are, and dropped runs are remove
     }
 
     add_run("gone", 1)
-    database.change(rules.no_caller(), (state, _) => state.drop_run("gone"))
+    database.change(rules.no_caller(), (state, _) => runs.drop(edit state, "gone"))
 
     _ = tasks.within(10s, run)
     state = database.state()
@@ -30,7 +31,7 @@ test "whichever runs can't be checked, the rest are, and dropped runs are remove
 // Adds a run whose reads are all ready to be checked, and will all be accused.
 fn add_run(name: Name, reads: Size) {
   session = database.change(rules.no_caller(), (state, _) => {
-    state.create_run(name, ["ann"])
+    runs.create(edit state, name, ["ann"])
     reports.join(edit state, name, "ann", 1).0
   })
 

@@ -2,7 +2,9 @@
 import random { Rng }
 import ../helpers { check_all, new_run }
 import ../history { Name, Operation, OperationId, Time }
+import ../pulls { record_pull }
 import ../replies
+import ../runs
 import ../state { State }
 import ./delivery { Step, check_a_few, deliver, interleave, verdicts_of }
 import ./generators { long_history, random_history, random_pulls, random_streams }
@@ -88,11 +90,11 @@ fn deliver_with_adds(
 fn try_to_add(edit state: State, first_step: Step, judged: [Operation]) -> Bool {
   :reports(:tick(time)) = first_step.event else panic("a newcomer begins with a TICK")
   if judged.any(read => read.end >= time) {
-    expect state.add_client("t", first_step.client, time) fails :too_late
+    expect runs.add_client(edit state, "t", first_step.client, time) fails :too_late
     return false
   }
 
-  state.add_client("t", first_step.client, time)
+  runs.add_client(edit state, "t", first_step.client, time)
   true
 }
 
@@ -129,7 +131,7 @@ fn try_newcomers(is_long: Bool, edit rng: Rng, edit reached: List<Milestone>) {
   expect transcript(state) == transcript(deliver(streams, edit rng))
 
   pulls = random_pulls(edit rng, 2 * last_time)
-  for pull in pulls { state.record_pull("t", pull.name, pull.time) }
+  for pull in pulls { record_pull(edit state, "t", pull.name, pull.time) }
   expect_model_replies(state, operations, bad, pulls)
 }
 

@@ -2,7 +2,7 @@
 import random { Rng }
 import ../helpers { check_all, new_run }
 import ../history { Name, Operation, Time }
-import ../pulls { Pull }
+import ../pulls { Pull, record_pull }
 import ../replies
 import ../state { State }
 import ./delivery { arrival_order, check_a_few, collect, verdicts_of }
@@ -65,7 +65,7 @@ fn deliver_with_pulls(streams: [Stream], bad: [Operation], pulls: [Pull], edit r
     step.apply(edit state)
     check_a_few(edit state, edit rng)
     if rng.chance(0.4) and unsent.pop() is some(pull) {
-      state.record_pull("t", pull.name, pull.time)
+      record_pull(edit state, "t", pull.name, pull.time)
       recorded[pull.name] = pull
     }
 
@@ -75,7 +75,7 @@ fn deliver_with_pulls(streams: [Stream], bad: [Operation], pulls: [Pull], edit r
   }
 
   check_all(edit state)
-  for pull in pulls { state.record_pull("t", pull.name, pull.time) }
+  for pull in pulls { record_pull(edit state, "t", pull.name, pull.time) }
   expect_model_replies(state, operations, bad, pulls)
   state
 }

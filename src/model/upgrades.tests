@@ -2,9 +2,10 @@
 import random { Rng }
 import ../checker
 import ../helpers { new_run, report }
-import ../pulls { Pull }
+import ../pulls { Pull, record_pull }
 import ../replies
 import ../reports
+import ../runs
 import ../state { State }
 import ./generators { random_lossy_run, random_pulls }
 import ./pull_replies { expect_model_replies }
@@ -32,7 +33,7 @@ fn try_upgrade(edit rng: Rng) -> (Int, Int) {
   streams = random_lossy_run(edit rng)
   pulls = random_pulls(edit rng, 20) + [Pull { name: "last", time: 100 }]
   var state = new_run(clients), skipped = 0
-  for pull in pulls { state.record_pull("t", pull.name, pull.time) }
+  for pull in pulls { record_pull(edit state, "t", pull.name, pull.time) }
   for stream in streams {
     for sent in stream.reports { report(edit state, stream.client, spell(sent)) }
     if not stream.reports.has(:end) { reports.abandon(edit state, "t", stream.client) }
@@ -47,12 +48,12 @@ fn try_upgrade(edit rng: Rng) -> (Int, Int) {
   for step in 0..=state.queue.size() {
     if skipped == 0 {
       expect_model_replies(state, operations, bad, pulls)
-      expect state.add_client("t", "new{step}", 1_000) succeeds
+      expect runs.add_client(edit state, "t", "new{step}", 1_000) succeeds
       report(edit state, "new{step}", "END")
     } else {
       expect replies.list_pulls(state, "t") fails :too_old
       expect replies.list_unread(state, "t", "last") fails :too_old
-      expect state.add_client("t", "new{step}", 1_000) fails :too_old
+      expect runs.add_client(edit state, "t", "new{step}", 1_000) fails :too_old
     }
 
     checker.check(edit state, "t", 1)
