@@ -1,4 +1,4 @@
-// Says when a change may record an operation, and when it may check one. State.rules has both
+// Says when a change may record an operation, and when it may check one. change_rules.stet has both
 // proved for every change. Together they mean that no report can arrive too late to count. Nothing
 // here runs.
 import ./history { Name, OperationId, OperationNumber, Time }

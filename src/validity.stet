@@ -1,5 +1,5 @@
-// What's true of the saved data at all times. A new collector starts out that way, and State.rules
-// has it proved that every change keeps it so. Nothing here runs.
+// What's true of the saved data at all times. A new collector starts out that way, and
+// change_rules.stet has it proved that every change keeps it so. Nothing here runs.
 import ./history { Name, Operation, OperationId, OperationNumber, Time }
 import ./state { RunId, State }
 import ./timing
