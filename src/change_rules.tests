@@ -1,5 +1,4 @@
 import ./helpers { busy_run }
-import ./pulls
 import ./runs
 
 fn is_allowed(before: State, make_edit: fn(edit State)) -> Bool {
@@ -44,8 +43,7 @@ test "a write can't be changed or removed" {
 }
 
 test "a pull can be removed only by dropping its run" {
-  var state = busy_run()
-  pulls.record_pull(edit state, "t", "p", 1)
+  state = busy_run()
   expect not is_allowed(state, after => after.pulls.remove((RunId(1), "p")))
   expect is_allowed(state, after => runs.drop(edit after, "t") catch _ { panic("the run exists") })
 }

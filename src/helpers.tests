@@ -3,7 +3,9 @@ import ./checker
 import ./connections { Counter }
 import ./history { Name }
 import ./protocol
+import ./pulls
 import ./reports { Session }
+import ./room { Loan }
 import ./runs
 import ./state { State }
 
@@ -32,14 +34,13 @@ pub fn check_all(edit state: State) {
   while checker.has_work(state, state.run("t").id) { checker.check(edit state, "t", 100) }
 }
 
-// The run has a row in every table.
+// Returns a run that has a row in every table but `dropped`.
 pub fn busy_run() -> State {
   var state = new_run(["ann"])
-  report(
-    edit state,
-    "ann",
-    "WRITE 1 1 0, WROTE 2 1, READ 3 2 0, SAW 4 2 -, READ 5 3 0, READ 5 4 0, SAW 6 4 -",
-  )
+  report(edit state, "ann", "WRITE 1 1 0, WROTE 2 1, READ 3 2 0, SAW 4 2 -")
+  report(edit state, "ann", "READ 5 3 0, READ 5 4 0, SAW 6 4 -")
   check_all(edit state)
+  pulls.record_pull(edit state, "t", "p", 1)
+  state.loans.put((state.run("t").id, "ann"), Loan { until: 6 })
   state
 }

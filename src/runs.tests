@@ -20,6 +20,7 @@ fn row_counts(state: State) -> List<Int> {
 
 test "sweeping removes all of a dropped run a little at a time, and nothing else" {
   var state = busy_run()
+  expect (state.judged_through.size(), state.pulls.size(), state.loans.size()) == (1, 1, 1)
   drop(edit state, "t")
   create(edit state, "t", ["ann"])
   report(edit state, "ann", "WRITE 1 1 0, WROTE 2 1")
@@ -33,4 +34,5 @@ test "sweeping removes all of a dropped run a little at a time, and nothing else
 
   expect row_counts(state) == [0, 1, 1, 0, 0]
   expect state.dropped.size() == 0 and state.clients.size() == 1
+  expect (state.judged_through.size(), state.pulls.size(), state.loans.size()) == (0, 0, 0)
 }
